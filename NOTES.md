@@ -1,0 +1,14 @@
+# Notes
+
+## Open questions
+- Does a toolroom ever run out of a size? SPEC.md gives no quantities, so a stack may use any number of each.
+- SPEC.md calls the table small, but two thick sizes that are a micron apart only repeat after about their product: 25,399 and 25,400 take 161 MB. Such sizes are compiled all the same, for as long as memory lasts.
+
+## Rules that must always hold
+1. A stack adds up exactly to the thickness that I asked for, and uses only my sizes.
+2. No stack of my sizes makes that thickness with fewer pieces.
+3. I'm told that a thickness is impossible only when no combination of my sizes makes it.
+4. The thicknesses that I'm offered instead can be made, and nothing between them can.
+5. Every thickness gets an answer, however large it is.
+6. The table stops at the point where the best stacks start to repeat, and takes a few bits for each choice.
+7. A saved table gives the answers that it was compiled with. If the file has been damaged, I'm told so.
