@@ -1,0 +1,30 @@
+// A slow and obvious model of SPEC.md, which calls nothing of the program's.
+import ./sizes { ShimSize }
+
+// Sizes that keep the model quick, on both sides of the 64 thicknesses that a block holds.
+type SmallSize = Int where 1 <= it <= 150
+pub type SmallSizes = List<SmallSize> where 1 <= it.size <= 9
+
+pub fn widened(sizes: SmallSizes) -> List<ShimSize> { sizes.map(size => ShimSize(size)) }
+
+// Returns the fewest pieces for each thickness below `end`, or none where it's impossible.
+pub fn fewest_pieces(sizes: [ShimSize], end: Size) -> List<Int?> {
+  var fewest: List<Int?> = [0]
+  for thickness in 1..end {
+    var best: Int? = none
+    for size in sizes {
+      if size <= thickness and fewest[thickness - size] is some(below) {
+        best = min(best else below + 1, below + 1)
+      }
+    }
+
+    fewest.push(best)
+  }
+
+  fewest
+}
+
+// Whether one of the best stacks for this thickness has a shim of this size.
+pub fn is_in_a_best_stack(fewest: [Int?], thickness: Size, size: Int) -> Bool {
+  size <= thickness and fewest[thickness - size] is some(below) and fewest[thickness] == below + 1
+}

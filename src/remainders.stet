@@ -1,0 +1,55 @@
+// Finds where the best stacks start to repeat, by shortest paths over remainders.
+//
+// Think of thicknesses as laid out in rows, each as long as the thickest plate, so that a column
+// holds those with one remainder. The thickest plate moves a stack straight down a row. A thinner
+// shim moves it to another column, and either reaches the next row too, or is a spare piece: one
+// more than the rows alone would need. So far enough down a column, the best stack is the path of
+// thinner shims that gets to that column with the fewest spare pieces, and then thickest plates.
+import ./sizes { ShimSize }
+
+// A path's cost has its spare pieces in the high half and its rows in the low half. One comparison
+// then picks the path with fewer spare pieces, and the thinner one if they tie.
+const row_cost = 1
+const spare_piece_cost = 1 << 32
+const unreached = 1 << 62
+
+// Returns the least thickness from which every thickness has a best stack with the thickest plate
+// in it. The sizes come thickest first, and have no common divisor.
+pub fn repeat_point(sizes: [ShimSize]) -> Int {
+  thickest = sizes[0]
+  var costs = List.filled(thickest, unreached)
+  costs[0] = 0
+  for size in sizes[1..] { allow_size(edit costs, size) }
+
+  var thickest_path = 0
+  for remainder, cost in costs {
+    if cost == unreached { panic("the sizes have a common divisor") }
+    rows = cost % spare_piece_cost
+    thickest_path = max(thickest_path, rows * thickest + remainder)
+  }
+
+  thickest_path + 1
+}
+
+// Lets the paths use one more size. This is Böcker and Lipták's round robin, which needs no
+// priority queue: adding the size over and over leads around a cycle of remainders. One lap passes
+// the cycle's cheapest, and the second only has to go on while it still finds something better.
+fn allow_size(edit costs: [Int], size: ShimSize) {
+  require size < costs.size
+
+  cycles = size.gcd(costs.size)
+  lap = costs.size / cycles
+  for start in 0..cycles {
+    var remainder = start, cost = costs[start]
+    for added in 0..2 * lap {
+      remainder += size
+      reaches_next_row = remainder >= costs.size
+      if reaches_next_row { remainder -= costs.size }
+      cost += if reaches_next_row { row_cost } else { spare_piece_cost }
+
+      if added >= lap and cost >= costs[remainder] { break }
+      cost = min(cost, costs[remainder])
+      costs[remainder] = cost
+    }
+  }
+}

@@ -1,0 +1,40 @@
+// A toolroom's shim sizes.
+
+// A kilometer. The search counts a stack's pieces in 32 bits, which is enough for sizes up to this.
+pub const max_size = 1_000_000_000
+
+// A shim's thickness, in microns or in steps.
+pub type ShimSize = Int where 1 <= it <= max_size
+
+// Every stack is a multiple of the sizes' greatest common divisor, which is called the step. So the
+// search and the table count in steps, and spend nothing on the thicknesses in between.
+pub type Sizes {
+  pub readonly step: ShimSize,  // in microns
+  pub readonly in_steps: List<ShimSize>,
+}
+  claim is_thickest_first(@in_steps)
+
+pub spec fn is_thickest_first(sizes: [ShimSize]) -> Bool {
+  sizes.size > 0 and every i in 1..sizes.size { sizes[i] < sizes[i - 1] and sizes[i] < sizes[0] }
+}
+
+// The sizes may come in any order, and more than once.
+pub fn Sizes.new(microns: [ShimSize]) -> Sizes {
+  require microns.size > 0
+
+  step = common_divisor(microns)
+  var in_steps = microns.map(size => ShimSize(size / step)).sorted()
+  in_steps.dedup()
+  in_steps.reverse()
+  Sizes { step, in_steps }
+}
+
+pub fn Sizes.in_microns(self) -> List<Int> { @in_steps.map(size => size * @step) }
+
+fn common_divisor(sizes: [ShimSize]) -> ShimSize {
+  require sizes.size > 0
+
+  var divisor = sizes[0]
+  for size in sizes { divisor = divisor.gcd(size) }
+  divisor
+}
