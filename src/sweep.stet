@@ -1,0 +1,88 @@
+// Works out the choices: for each thickness, a shim that one of its best stacks has on top.
+//
+// A choice is a size's position, counted from 1 for the thickest, or 0 if there's no shim to take,
+// as the thickness is impossible or is 0. Of the sizes that tie, the thickest is chosen.
+import ./choices { Block, Choices, block_size }
+import ./sizes { ShimSize }
+
+pub const no_shim = 0
+const thickest_shim = 1
+
+// The fewest pieces that make a thickness. There's room to add 1 even to `impossible`, and the sum
+// then loses every comparison, so the loops needn't treat it apart.
+type Pieces = u32 where it <= impossible
+
+const impossible = 0xffff_fffe
+
+// The window slides after at least this many thicknesses, so that small sizes seldom move it.
+const min_slide = 4096
+
+// Returns the choices below the repeat point, rounded up to a whole block. It sweeps one thickest
+// plate further, and panics unless the stacks there do repeat, so a wrong point can't spoil a
+// table.
+pub fn best_choices(sizes: [ShimSize], repeat_point: Int) -> Choices {
+  thickest = sizes[0]
+  var choices = Choices(sizes.size.bit_width(), repeat_point)
+
+  // No choice looks back further than the thickest plate, so only a window of counts is kept.
+  // `window[at]` is for `start`, and those before it begin as the negative thicknesses.
+  var window = List.filled(thickest + max(thickest, min_slide), Pieces(impossible))
+  var at: Size = thickest
+  for start in 0..repeat_point + thickest by block_size {
+    if at + block_size > window.size {
+      window.copy_items(at - thickest, 0, thickest)
+      at = thickest
+    }
+
+    block = choose_block(sizes, edit window, at, start)
+    if not repeats_from(block, repeat_point - start) { panic("the repeat point is too early") }
+    if start < repeat_point { choices.push(block) }
+    at += block_size
+  }
+
+  choices
+}
+
+// Returns the choices for the block of thicknesses from `start`, and puts their counts at `at`.
+simd fn choose_block(sizes: [ShimSize], edit window: [Pieces], at: Size, start: Int) -> Block {
+  var best = [Pieces(impossible); block_size], block = [u32(no_shim); block_size]
+  if start == 0 { best[0] = 0 }
+
+  // Under a shim that's as thick as the block lies an earlier block, so all lanes can try it at
+  // once.
+  var tried: Size = 0
+  while tried < sizes.size and sizes[tried] >= block_size {
+    under = window[at - sizes[tried]..at - sizes[tried] + block_size]
+    choice = u32(tried + 1)
+    for lane in 0..block_size {
+      pieces = under[lane] + 1
+      block[lane] = if pieces < best[lane] { choice } else { block[lane] }
+      best[lane] = min(pieces, best[lane])
+    }
+
+    tried += 1
+  }
+
+  window[at..at + block_size].copy_from(best)
+  if tried == sizes.size { return block }
+
+  // A thinner shim may lie on a stack from this same block, so those go a lane at a time.
+  for lane in 0..block_size {
+    var fewest = best[lane], choice = block[lane]
+    for position in tried..sizes.size {
+      pieces = window[at + lane - sizes[position]] + 1
+      choice = if pieces < fewest { u32(position + 1) } else { choice }
+      fewest = min(pieces, fewest)
+    }
+
+    window[at + lane] = fewest
+    block[lane] = choice
+  }
+
+  block
+}
+
+// Whether the thickest plate is chosen from this lane on. The lane may lie outside the block.
+fn repeats_from(block: Block, lane: Int) -> Bool {
+  lane >= block_size or block[max(lane, 0)..].all(choice => choice == thickest_shim)
+}
