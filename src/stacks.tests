@@ -1,0 +1,91 @@
+import ./model { SmallSizes }
+
+type Scale = Int where 1 <= it <= 4
+
+fn stack_of(layers: [(Size, Int)]) -> Answer {
+  :stack(layers.map(((count, microns)) => Layer { microns, count: nat(count) }))
+}
+
+fn between(below: Size, above: Size) -> Answer {
+  :impossible(Nearest { below: nat(below), above: nat(above) })
+}
+
+test "the best stack needn't start with the thickest plate" {
+  compiled = compile(Sizes([25, 75, 100]))
+  expect compiled.answer(nat(150)) == stack_of([(2, 75)])
+  expect compiled.answer(nat(1150)) == stack_of([(10, 100), (2, 75)])
+}
+
+test "an impossible thickness has a neighbor on each side" {
+  compiled = compile(Sizes([30, 50]))
+  expect compiled.answer(nat(70)) == between(60, 80)
+  expect compiled.answer(nat(61)) == between(60, 80)
+  expect compiled.answer(nat(1001)) == between(1000, 1010)
+}
+
+test "the empty stack makes 0" {
+  compiled = compile(Sizes([30, 50]))
+  expect compiled.answer(nat(0)) == stack_of([])
+  expect compiled.answer(nat(29)) == between(0, 30)
+}
+
+test "the neighbor above may be just past the last choice" {
+  compiled = compile(Sizes([128, 2]))
+  expect compiled.choices.size() == 64
+  expect compiled.answer(nat(127)) == between(126, 128)
+}
+
+test "a thickness far beyond 64 bits" {
+  compiled = compile(Sizes([25, 75, 100]))
+  plates = nat(10).pow(60)
+  base = plates.mul(nat(100))
+  expect compiled.answer(base.add(nat(150)))
+    == :stack([Layer { microns: 100, count: plates }, Layer { microns: 75, count: nat(2) }])
+  expect compiled.answer(base.add(nat(1)))
+    == :impossible(Nearest { below: base, above: base.add(nat(25)) })
+}
+
+fn expect_the_models_answer(compiled: Table, sizes: [ShimSize], fewest: [Int?], microns: Size) {
+  match compiled.answer(nat(microns)) {
+    :stack(layers) => {
+      expect layers.all(
+        layer => sizes.any(size => size == layer.microns) and small(layer.count) > 0
+      )
+      expect layers.sum(layer => small(layer.count) * layer.microns) == microns
+      expect fewest[microns] == layers.sum(layer => Int(small(layer.count)))
+      for i in 1..layers.size { expect layers[i].microns < layers[i - 1].microns }
+    }
+    :impossible(nearest) => {
+      expect fewest[microns] is none
+      expect fewest[..microns].find_last_where(pieces => pieces is not none) == small(nearest.below)
+      expect fewest[microns..].find_where(pieces => pieces is not none)
+        == small(nearest.above) - microns
+    }
+  }
+}
+
+test "answers match the model near 0, around the repeat point and beyond it" (
+  small_sizes: SmallSizes,
+  scale: Scale,
+) {
+  sizes = small_sizes.map(size => ShimSize(size * scale))
+  compiled = compile(Sizes(sizes))
+  point = compiled.repeat_point * compiled.sizes.step
+  fewest = model.fewest_pieces(sizes, point + 3000)
+  for middle in [50, point / 2, point, point + 2000] {
+    for microns in max(middle - 50, 0)..middle + 50 {
+      expect_the_models_answer(compiled, sizes, fewest, microns)
+    }
+  }
+}
+
+// The choice for 1 is a size that doesn't exist, or one that's too thick. The one for 4 leads to an
+// impossible thickness.
+test "choices that don't lead down to 0 are refused" {
+  (microns, choice) = each((1, 3), (1, 1), (4, 2))
+  var block = [u32(0); 64], choices = Choices(2, 64)
+  block[microns] = u32(choice)
+  choices.push(block)
+  forged = Table { sizes: Sizes([5, 3]), repeat_point: 13, choices }
+  expect forged.answer(nat(microns)) fails BadChoice {}
+}
