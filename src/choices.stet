@@ -3,6 +3,7 @@
 // They're kept in blocks of 64, as bit planes: a block's first word has the lowest bit of each of
 // its choices, its second word has the next bit, and so on. Vector instructions can then pack a
 // whole block at once, and a search for a choice that isn't 0 can pass over 64 at a time.
+import bytes { Bytes }
 import masks
 
 pub const block_size = 64
@@ -11,6 +12,8 @@ pub type Block = [u32; block_size]
 pub type Width = Int where 1 <= it <= 32
 
 pub type Choices { pub readonly width: Width, planes: List<u64> }
+
+pub Choices is Bytes
 
 pub fn Choices.new(width: Width, capacity: Size) -> Choices {
   var planes = List<u64>()

@@ -1,4 +1,5 @@
 // A toolroom's shim sizes.
+import bytes { Bytes }
 
 // A kilometer. The search counts a stack's pieces in 32 bits, which is enough for sizes up to this.
 pub const max_size = 1_000_000_000
@@ -13,6 +14,8 @@ pub type Sizes {
   pub readonly in_steps: List<ShimSize>,
 }
   claim is_thickest_first(@in_steps)
+
+pub Sizes is Bytes
 
 pub spec fn is_thickest_first(sizes: [ShimSize]) -> Bool {
   sizes.size > 0 and every i in 1..sizes.size { sizes[i] < sizes[i - 1] and sizes[i] < sizes[0] }

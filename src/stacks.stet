@@ -1,5 +1,6 @@
 // The compiled table, and the answers that it gives.
 import big { Nat }
+import bytes { Bytes }
 import ./choices { Choices }
 import ./remainders
 import ./sizes { ShimSize, Sizes }
@@ -10,6 +11,9 @@ pub type Table {
   pub readonly repeat_point: Size,  // in steps
   pub readonly choices: Choices,
 }
+  claim @sizes.in_steps[0] <= @repeat_point <= @choices.size()
+
+pub Table is Bytes { is_saved = true }
 
 // Some shims of one size.
 pub data Layer { microns: Int, count: Nat }
