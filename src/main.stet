@@ -1,4 +1,5 @@
 // The shims command. Only this file reads or writes anything.
+import big { Nat }
 import cli
 import io
 import system
@@ -10,7 +11,9 @@ import ./table_file { Unreadable }
 // Finds the stack with the fewest shims for any thickness. All numbers are whole microns.
 type Command =
   | compile(sizes: SizeList, CompileOptions)  // make a table for these shim sizes
-  | show(file: cli.File)                      // describe a table
+  // find their stacks, or those of the numbers on standard input
+  | query(file: cli.File, thicknesses: List<Text>)
+  | show(file: cli.File)  // describe a table
 
 type SizeList = List<ShimSize> where it.size > 0
 
@@ -24,6 +27,7 @@ CompileOptions is cli.Cli { out as "-o --out FILE" }
 // Stops the command, with a message for the user.
 type Stopped { message: Text }
 
+const exit_impossible = 1
 const exit_stopped = 2
 
 fn main() -> u8 {
@@ -36,6 +40,7 @@ fn main() -> u8 {
 fn run(command: Command) -> u8 {
   match command {
     :compile(sizes, options) => compile(sizes, options.out)
+    :query(file, thicknesses) => if not query(file, thicknesses) { return exit_impossible }
     :show(file) => Console.print(report.summary(load(file)))
   }
 
@@ -46,6 +51,36 @@ fn compile(sizes: SizeList, out: cli.File) {
   compiled = stacks.compile(Sizes(sizes))
   io.save(out.path(), table_file.encode(compiled)) catch e { fail stopped_by(e) }
   Console.print(report.summary(compiled))
+}
+
+// Returns whether every thickness was possible.
+fn query(file: cli.File, thicknesses: [Text]) -> Bool {
+  compiled = load(file)
+  var all_possible = true
+  for_each_thickness(thicknesses, microns => {
+    answer = compiled.answer(microns) catch _ { fail unreadable(file, :damaged) }
+    if answer is :impossible(_) { all_possible = false }
+    Console.print(report.answer_line(microns, answer))
+  })
+
+  all_possible
+}
+
+// With no operands, it handles each line of standard input as that arrives.
+fn for_each_thickness(operands: [Text], handle: fn(Nat) fails Stopped) {
+  for operand in operands { handle(parse_thickness(operand)) }
+  if operands.size > 0 { return }
+
+  io.each_stdin_line(line => {
+    for word in line.words() { handle(parse_thickness(word.utf8_lossy())) }
+  }) catch io.Error(e) {
+    fail stopped_by(e)
+  }
+}
+
+fn parse_thickness(word: Str) -> Nat {
+  Nat.parse_decimal(word, max_digits: system.no_limit)
+    else fail Stopped { message: "\"{word}\" isn't a whole number of microns" }
 }
 
 fn load(file: cli.File) -> Table {

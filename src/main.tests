@@ -25,6 +25,67 @@ test "show describes the table that was saved" with scenarios {
   })
 }
 
+test "a query prints each stack, thickest layer first" with scenarios {
+  with_room(() => {
+    expect run_command("query room 800 1725 75 0 00500") == CommandResult {
+      stdout: """
+        800: 2 pieces, 2 x 400
+        1725: 6 pieces, 3 x 500 + 3 x 75
+        75: 1 piece, 1 x 75
+        0: 0 pieces
+        500: 1 piece, 1 x 500
+
+        """,
+    }
+  })
+}
+
+test "an impossible thickness exits with 1, after the others are answered" with scenarios {
+  with_room(() => {
+    expect run_command("query room 25 810 50") == CommandResult {
+      exit_code: 1,
+      stdout: """
+        25: impossible, nearest are 0 and 50
+        810: impossible, nearest are 800 and 825
+        50: 1 piece, 1 x 50
+
+        """,
+    }
+  })
+}
+
+test "a thickness may have any number of digits" with scenarios {
+  zeros = "0".repeat(6000)
+  with_room(() => {
+    expect run_command("query room 5{zeros}800")
+      == CommandResult { stdout: "5{zeros}800: 1{zeros}2 pieces, 1{zeros}0 x 500 + 2 x 400\n" }
+  })
+}
+
+test "standard input is read only if there are no operands" with scenarios {
+  with_room(() => {
+    expect run_command("query room", input: "50\r\n\n 400\t800") == CommandResult {
+      stdout: "50: 1 piece, 1 x 50\n400: 1 piece, 1 x 400\n800: 2 pieces, 2 x 400\n",
+    }
+
+    expect run_command("query room 50", input: "400").stdout == "50: 1 piece, 1 x 50\n"
+    expect run_command("query room") == CommandResult {}
+  })
+}
+
+test "a query stops at a word that isn't a thickness" with scenarios {
+  with_room(() => {
+    for word in ["-50", "+50", "12.5", "1,000", "5mm"] {
+      expect run_command("query room", input: "50 {word} 75") == CommandResult {
+        ..stopped("\"{word}\" isn't a whole number of microns"),
+        stdout: "50: 1 piece, 1 x 50\n",
+      }
+    }
+
+    expect run_command("query room ''") == stopped("\"\" isn't a whole number of microns")
+  })
+}
+
 test "the order of the sizes and their repeats don't matter" with scenarios {
   with_room(() => {
     expect run_command("compile 400 50 500 75 50 -o other").exit_code == 0

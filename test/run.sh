@@ -22,6 +22,12 @@ expect_exit 0 "$PROGRAM" compile 50 75 400 500 --out room.shims
 expect_exit 0 "$PROGRAM" show room.shims
 expect_text out 'repeats from: 1700'
 
+expect_exit 0 "$PROGRAM" query room.shims 800
+expect_text out '800: 2 pieces, 2 x 400'
+
+echo 810 | expect_exit 1 "$PROGRAM" query room.shims
+expect_text out '810: impossible, nearest are 800 and 825'
+
 expect_exit 2 "$PROGRAM" show missing
 expect_text err 'no such file or folder'
 
