@@ -1,0 +1,41 @@
+#!/bin/sh
+# Runs large inputs through the built program, $PROGRAM. It runs in an empty folder.
+set -eu
+
+expect_equal() {
+  [ "$1" = "$2" ] || { echo "expected '$2', but got '$1'"; exit 1; }
+}
+
+# The worst pair of sizes up to an inch, with 645 million choices. The last impossible thickness is
+# their product less their sum.
+"$PROGRAM" compile 25399 25400 --out close.shims > /dev/null
+expect_equal "$("$PROGRAM" query close.shims 645083801 645109201 645134601)" \
+"645083801: impossible, nearest are 645083800 and 645083802
+645109201: 25399 pieces, 25399 x 25399
+645134601: 25400 pieces, 1 x 25400 + 25399 x 25399"
+[ "$(wc -c < close.shims)" -lt $((645109202 * 2 / 8 + 100)) ]
+
+# An inch set, at every micron up to 200 mm, against a plain count that knows nothing of repeats.
+sizes="25 38 51 76 102 127 254 381 508 762 1016 1575 3175 6350 12700 25400"
+"$PROGRAM" compile $sizes --out inch.shims > /dev/null
+seq 1 200000 | "$PROGRAM" query inch.shims | awk -v sizes="$sizes" '
+  BEGIN { split(sizes, size); for (i in size) is_size[size[i]] = 1; fewest[0] = 0 }
+  {
+    best = 0
+    for (i in size) {
+      under = NR - size[i]
+      if (under in fewest && (best == 0 || fewest[under] + 1 < best)) best = fewest[under] + 1
+    }
+    if (best == 0) { if ($2 != "impossible,") wrong = $0; next }
+
+    fewest[NR] = best
+    pieces = total = 0
+    for (i = 4; i < NF; i += 4) { pieces += $i; total += $i * $(i + 2) * is_size[$(i + 2)] }
+    if ($2 != best || pieces != best || total != NR) wrong = $0
+  }
+  END { if (wrong != "" || NR != 200000) { print NR " answers, and this is wrong: " wrong; exit 1 } }'
+
+# A thickness of a million digits.
+zeros=$(head -c 1000000 /dev/zero | tr '\0' 0)
+echo "25400$zeros" | "$PROGRAM" query inch.shims > out
+echo "25400$zeros: 1$zeros pieces, 1$zeros x 25400" | cmp - out
