@@ -1,0 +1,175 @@
+// What a best stack is, for claims. None of this runs.
+import ./sizes { ShimSize, is_thickest_first }
+
+// The fewest pieces that make a thickness, or none if it's impossible.
+pub spec fn fewest(sizes: [ShimSize], thickness: Int) -> Int? {
+  fewest_topped(sizes, thickness, sizes.size)
+}
+
+// The same, if the top shim has to be one of the first `tried` sizes.
+pub spec fn fewest_topped(sizes: [ShimSize], thickness: Int, tried: Int) -> Int? {
+  decreases (thickness, tried)
+  claim if result is some(pieces) {
+    0 <= pieces <= thickness and (pieces == 0) == (thickness == 0)
+  }
+
+  if thickness == 0 { return 0 }
+  if thickness < 0 or tried <= 0 or tried > sizes.size { return none }
+  others = fewest_topped(sizes, thickness, tried - 1)
+  under = fewest_topped(sizes, thickness - sizes[tried - 1], sizes.size) else return others
+  min(under + 1, others else (under + 1))
+}
+
+// Whether one of the best stacks for a thickness has a shim of this size on top.
+pub spec fn is_best_top(sizes: [ShimSize], thickness: Int, size: Int) -> Bool {
+  fewest(sizes, thickness - size) is some(under) and fewest(sizes, thickness) == under + 1
+}
+
+pub proof fn adding_a_shim(sizes: [ShimSize], thickness: Int, position: Int) {
+  require 0 <= position < sizes.size
+  claim if fewest(sizes, thickness) is some(under) {
+    fewest(sizes, thickness + sizes[position]) is some(pieces) and pieces <= under + 1
+  }
+
+  adding_a_tried_shim(sizes, thickness, position, sizes.size)
+}
+
+proof fn adding_a_tried_shim(sizes: [ShimSize], thickness: Int, position: Int, tried: Int) {
+  require 0 <= position < tried <= sizes.size
+  claim if fewest(sizes, thickness) is some(under) {
+    fewest_topped(sizes, thickness + sizes[position], tried) is some(pieces) and pieces <= under + 1
+  }
+
+  if tried > position + 1 { adding_a_tried_shim(sizes, thickness, position, tried - 1) }
+}
+
+// The position of a size that gives `fewest_topped` its result.
+spec fn best_position(sizes: [ShimSize], thickness: Int, tried: Int) -> Int {
+  claim if thickness > 0 and fewest_topped(sizes, thickness, tried) is some(pieces) {
+    0 <= result < sizes.size and fewest(sizes, thickness - sizes[result]) == pieces - 1
+  }
+
+  if tried > 0
+      and fewest_topped(sizes, thickness, tried) == fewest_topped(sizes, thickness, tried - 1) {
+    best_position(sizes, thickness, tried - 1)
+  } else {
+    tried - 1
+  }
+}
+
+// If the thickest plate lies just under a best stack's top shim, the two can change places.
+proof fn thickest_can_rise(sizes: [ShimSize], thickness: Int, position: Int) {
+  require 0 <= position < sizes.size, is_best_top(sizes, thickness, sizes[position])
+  claim if is_best_top(sizes, thickness - sizes[position], sizes[0]) {
+    is_best_top(sizes, thickness, sizes[0])
+  }
+
+  adding_a_shim(sizes, thickness - sizes[position] - sizes[0], position)
+  adding_a_shim(sizes, thickness - sizes[0], 0)
+}
+
+// Whether the thickest plate tops a best stack for one whole row of thicknesses from this point.
+pub spec fn repeats_for_a_row(sizes: [ShimSize], point: Int) -> Bool {
+  sizes.size > 0
+    and every thickness in point..point + sizes[0] { is_best_top(sizes, thickness, sizes[0]) }
+}
+
+pub proof fn repeats_forever(sizes: [ShimSize], point: Int, thickness: Int) {
+  require is_thickest_first(sizes), repeats_for_a_row(sizes, point), thickness >= point
+  decreases thickness - point
+  claim is_best_top(sizes, thickness, sizes[0])
+
+  if thickness >= point + sizes[0] {
+    repeats_forever(sizes, point, thickness - sizes[0])
+    adding_a_shim(sizes, thickness - sizes[0], 0)
+    top = best_position(sizes, thickness, sizes.size)
+    repeats_forever(sizes, point, thickness - sizes[top])
+    thickest_can_rise(sizes, thickness, top)
+  }
+}
+
+// A best stack has fewer thin shims than there are remainders. Otherwise two of its heights would
+// have the same remainder, and thickest plates could replace the shims between them.
+pub proof fn few_thin_shims(sizes: [ShimSize], thickness: Int) {
+  require is_thickest_first(sizes)
+  decreases thickness
+  claim if fewest(sizes, thickness) is some(pieces) { (pieces - sizes[0]) * sizes[0] <= thickness }
+
+  thickest = sizes[0]
+  if is_best_top(sizes, thickness, thickest) {
+    few_thin_shims(sizes, thickness - thickest)
+  } else if fewest(sizes, thickness) is not none {
+    levels = heights(sizes, thickness)
+    thin_all_the_way(sizes, thickness)
+    prove every high in 0..levels.size {
+      every low in 0..high { levels[low] % thickest != levels[high] % thickest }
+    } by {
+      remainders_differ(sizes, levels[low], low, levels[high], high)
+    }
+
+    pigeonhole_in_range(levels, level => level % thickest, 0, thickest)
+  }
+}
+
+// How high a best stack is after each of its shims, starting from 0.
+spec fn heights(sizes: [ShimSize], thickness: Int) -> [Int] {
+  decreases thickness
+
+  if thickness <= 0 or fewest(sizes, thickness) is none { return [0] }
+  heights(sizes, thickness - sizes[best_position(sizes, thickness, sizes.size)]) + [thickness]
+}
+
+proof fn thin_all_the_way(sizes: [ShimSize], thickness: Int) {
+  require is_thickest_first(sizes), fewest(sizes, thickness) is not none
+  require not is_best_top(sizes, thickness, sizes[0])
+  decreases thickness
+
+  spec levels = heights(sizes, thickness)
+  claim fewest(sizes, thickness) == levels.size - 1 and levels.last() == thickness
+  claim every i, level in levels {
+    fewest(sizes, level) == i and not is_best_top(sizes, level, sizes[0])
+  }
+
+  claim every high in 0..levels.size {
+    every low in 0..high { 0 < levels[high] - levels[low] <= (high - low) * sizes[0] }
+  }
+
+  if thickness > 0 {
+    top = best_position(sizes, thickness, sizes.size)
+    thickest_can_rise(sizes, thickness, top)
+    thin_all_the_way(sizes, thickness - sizes[top])
+  }
+}
+
+proof fn remainders_differ(
+  sizes: [ShimSize],
+  low: Int,
+  low_pieces: Int,
+  high: Int,
+  high_pieces: Int,
+) {
+  require sizes.size > 0, fewest(sizes, low) == low_pieces, fewest(sizes, high) == high_pieces
+  require 0 < high - low <= (high_pieces - low_pieces) * sizes[0],
+    not is_best_top(sizes, high, sizes[0])
+  claim low % sizes[0] != high % sizes[0]
+
+  if low % sizes[0] == high % sizes[0] {
+    plates = high / sizes[0] - low / sizes[0]
+    prove high - low == plates * sizes[0]
+    prove 1 <= plates <= high_pieces - low_pieces
+    adding_plates(sizes, low, plates - 1)
+    adding_a_shim(sizes, high - sizes[0], 0)
+  }
+}
+
+proof fn adding_plates(sizes: [ShimSize], thickness: Int, plates: Int) {
+  require sizes.size > 0, plates >= 0
+  claim if fewest(sizes, thickness) is some(under) {
+    fewest(sizes, thickness + plates * sizes[0]) is some(pieces) and pieces <= under + plates
+  }
+
+  if plates > 0 {
+    adding_plates(sizes, thickness, plates - 1)
+    adding_a_shim(sizes, thickness + (plates - 1) * sizes[0], 0)
+  }
+}

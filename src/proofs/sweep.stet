@@ -1,0 +1,55 @@
+// What the sweep's counts mean, and the lemmas that its proofs need.
+part of sweep
+
+// Whether the window has the right counts before `at`, which is the place for this thickness.
+spec fn holds_counts(sizes: [ShimSize], window: [Pieces], at: Int, thickness: Int) -> Bool {
+  at <= window.size and every i in 0..at {
+    window[i] == (fewest(sizes, thickness - at + i) else impossible)
+  }
+}
+
+// Whether no best stack below `end` has so many pieces that it would be taken for impossible.
+spec fn counts_fit(sizes: [ShimSize], end: Int) -> Bool {
+  every thickness in 0..end { (fewest(sizes, thickness) else 0) < impossible - 1 }
+}
+
+// Whether this count and choice are the best that the first `tried` sizes offer.
+spec fn leads(sizes: [ShimSize], thickness: Int, tried: Int, pieces: Int, choice: Int) -> Bool {
+  topped = optimum.fewest_topped(sizes, thickness, tried)
+  if choice == no_shim {
+    return if thickness == 0 { pieces == 0 } else { topped is none and pieces == impossible }
+  }
+
+  1 <= choice <= sizes.size
+    and topped == pieces
+    and fewest(sizes, thickness - sizes[choice - 1]) == pieces - 1
+}
+
+proof fn trying_a_size(
+  sizes: [ShimSize],
+  thickness: Int,
+  tried: Int,
+  pieces: Int,
+  choice: Int,
+  under: Int,
+) {
+  require 0 <= tried < sizes.size, thickness >= 0, counts_fit(sizes, thickness)
+  require leads(sizes, thickness, tried, pieces, choice)
+  require under == (fewest(sizes, thickness - sizes[tried]) else impossible)
+  claim if under + 1 < pieces {
+    leads(sizes, thickness, tried + 1, under + 1, tried + 1)
+  } else {
+    leads(sizes, thickness, tried + 1, pieces, choice)
+  }
+}
+
+proof fn counts_fit_in_a_sweep(sizes: [ShimSize], end: Int) {
+  require is_thickest_first(sizes), end <= sizes[0] * sizes[0] + sizes[0] + block_size
+  claim counts_fit(sizes, end)
+
+  prove every thickness in 0..end {
+    (fewest(sizes, thickness) else 0) - sizes[0] <= sizes[0] + 1 + block_size
+  } by {
+    optimum.few_thin_shims(sizes, thickness)
+  }
+}
