@@ -44,7 +44,7 @@ proof fn adding_a_tried_shim(sizes: [ShimSize], thickness: Int, position: Int, t
 }
 
 // The position of a size that gives `fewest_topped` its result.
-spec fn best_position(sizes: [ShimSize], thickness: Int, tried: Int) -> Int {
+pub spec fn best_position(sizes: [ShimSize], thickness: Int, tried: Int) -> Int {
   claim if thickness > 0 and fewest_topped(sizes, thickness, tried) is some(pieces) {
     0 <= result < sizes.size and fewest(sizes, thickness - sizes[result]) == pieces - 1
   }
@@ -74,7 +74,7 @@ pub spec fn repeats_for_a_row(sizes: [ShimSize], point: Int) -> Bool {
     and every thickness in point..point + sizes[0] { is_best_top(sizes, thickness, sizes[0]) }
 }
 
-pub proof fn repeats_forever(sizes: [ShimSize], point: Int, thickness: Int) {
+proof fn repeats_forever(sizes: [ShimSize], point: Int, thickness: Int) {
   require is_thickest_first(sizes), repeats_for_a_row(sizes, point), thickness >= point
   decreases thickness - point
   claim is_best_top(sizes, thickness, sizes[0])
@@ -85,6 +85,23 @@ pub proof fn repeats_forever(sizes: [ShimSize], point: Int, thickness: Int) {
     top = best_position(sizes, thickness, sizes.size)
     repeats_forever(sizes, point, thickness - sizes[top])
     thickest_can_rise(sizes, thickness, top)
+  }
+}
+
+// From the last row below the point, each further row costs exactly one more piece.
+pub proof fn each_row_is_one_plate(sizes: [ShimSize], point: Int, rest: Int, plates: Int) {
+  require is_thickest_first(sizes),
+    repeats_for_a_row(sizes, point),
+    rest >= point - sizes[0],
+    plates >= 0
+  claim fewest(sizes, rest) is some(pieces)
+    and fewest(sizes, plates * sizes[0] + rest) == plates + pieces
+
+  if plates == 0 {
+    repeats_forever(sizes, point, sizes[0] + rest)
+  } else {
+    each_row_is_one_plate(sizes, point, rest, plates - 1)
+    repeats_forever(sizes, point, plates * sizes[0] + rest)
   }
 }
 

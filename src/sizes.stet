@@ -21,12 +21,22 @@ pub spec fn is_thickest_first(sizes: [ShimSize]) -> Bool {
   sizes.size > 0 and every i in 1..sizes.size { sizes[i] < sizes[i - 1] and sizes[i] < sizes[0] }
 }
 
+pub spec fn Sizes.has(self, microns: Int) -> Bool {
+  any size in @in_steps { size * @step == microns }
+}
+
 // The sizes may come in any order, and more than once.
 pub fn Sizes.new(microns: [ShimSize]) -> Sizes {
   require microns.size > 0
+  claim every size in microns { result.has(size) }
+  claim every size in result.in_steps {
+    any given in microns { given == size * result.step }
+  }
 
   step = common_divisor(microns)
-  var in_steps = microns.map(size => ShimSize(size / step)).sorted()
+  scaled = microns.map(size => ShimSize(size / step))
+  prove every i in 0..microns.size { scaled[i] * step == microns[i] }
+  var in_steps = scaled.sorted()
   in_steps.dedup()
   in_steps.reverse()
   Sizes { step, in_steps }
@@ -36,8 +46,26 @@ pub fn Sizes.in_microns(self) -> List<Int> { @in_steps.map(size => size * @step)
 
 fn common_divisor(sizes: [ShimSize]) -> ShimSize {
   require sizes.size > 0
+  claim every size in sizes { size % result == 0 }
 
   var divisor = sizes[0]
-  for size in sizes { divisor = divisor.gcd(size) }
+  for i, size in sizes {
+    invariant every earlier in sizes[..i] { earlier % divisor == 0 }
+
+    smaller = divisor.gcd(size)
+    prove every earlier in sizes[..i] { earlier % smaller == 0 } by {
+      divides_in_turn(smaller, divisor, earlier)
+    }
+
+    divisor = smaller
+  }
+
   divisor
+}
+
+proof fn divides_in_turn(a: Int, b: Int, c: Int) {
+  require a > 0, b > 0, b % a == 0, c % b == 0
+  claim c % a == 0
+
+  prove c == (c / b) * (b / a) * a
 }

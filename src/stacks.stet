@@ -1,7 +1,10 @@
 // The compiled table, and the answers that it gives.
+part proofs/stacks
+
 import big { Nat }
 import bytes { Bytes }
 import ./choices { Choices }
+import ./optimum
 import ./remainders
 import ./sizes { ShimSize, Sizes }
 import ./sweep { no_shim }
@@ -26,24 +29,88 @@ pub type Answer = stack(List<Layer>) | impossible(Nearest)
 // A table's choices don't lead down to 0, which can't happen to one that was compiled.
 pub type BadChoice {}
 
+// Any combination of shims, each in microns.
+pub spec data Pile { shims: List<Int> }
+
+pub spec fn Pile.is_from(self, sizes: Sizes) -> Bool {
+  every shim in @shims { sizes.has(shim) }
+}
+
+pub spec fn total_microns(layers: [Layer]) -> Int {
+  layers.sum(layer => layer.count.value() * layer.microns)
+}
+
+pub spec fn total_pieces(layers: [Layer]) -> Int { layers.sum(layer => layer.count.value()) }
+
+// Rules 1 to 4 of NOTES.md. It knows nothing of steps, remainders or tables.
+pub spec fn is_right(answer: Answer, sizes: Sizes, microns: Int) -> Bool {
+  match answer {
+    :stack(layers) =>
+      is_exact(layers, sizes, microns) and is_unbeaten(sizes, microns, total_pieces(layers))
+    :impossible(nearest) => nearest.below.value() < microns < nearest.above.value()
+      and are_neighbors(sizes, nearest.below.value(), nearest.above.value())
+  }
+}
+
+pub spec fn is_exact(layers: [Layer], sizes: Sizes, microns: Int) -> Bool {
+  total_microns(layers) == microns and every layer in layers { sizes.has(layer.microns) }
+}
+
+spec fn is_unbeaten(sizes: Sizes, microns: Int, pieces: Int) -> Bool {
+  every pile: Pile {
+    if pile.is_from(sizes) and pile.shims.sum() == microns { pile.shims.size >= pieces }
+  }
+}
+
+spec fn are_neighbors(sizes: Sizes, below: Int, above: Int) -> Bool {
+  can_make(sizes, below) and can_make(sizes, above) and every pile: Pile {
+    not (pile.is_from(sizes) and below < pile.shims.sum() < above)
+  }
+}
+
+spec fn can_make(sizes: Sizes, microns: Int) -> Bool {
+  any pile: Pile { pile.is_from(sizes) and pile.shims.sum() == microns }
+}
+
+// What `compile` guarantees. It isn't a claim on the type, since a reader could only test it by
+// compiling the table again.
+pub spec fn Table.is_genuine(self) -> Bool {
+  optimum.repeats_for_a_row(@sizes.in_steps, @repeat_point) and every steps in 0..@choices.size() {
+    sweep.is_best_choice(@sizes.in_steps, steps, @choices.item(steps))
+  }
+}
+
 pub fn compile(sizes: Sizes) -> Table {
+  claim result.sizes == sizes and result.is_genuine()
+
   repeat_point = remainders.repeat_point(sizes.in_steps)
   Table { sizes, repeat_point, choices: sweep.best_choices(sizes.in_steps, repeat_point) }
 }
 
 pub fn Table.answer(self, microns: Nat) -> Answer {
+  claim if @is_genuine() { succeeds and is_right(result, @sizes, microns.value()) }
+
+  // Not even a forged table can set a die at the wrong height.
+  claim if succeeds and result is :stack(layers) { is_exact(layers, @sizes, microns.value()) }
+
   (steps, leftover) = divide(microns, @sizes.step)
   (plates, rest) = @take_off_repeats(steps)
-  if leftover == 0 and @is_possible(rest) { return :stack(@layers(plates, rest)) }
+  if leftover == 0 and @is_possible(rest) {
+    proof plates_and_rest_are_unbeaten(self, plates.value(), rest)
+    return :stack(@layers(plates, rest))
+  }
 
-  :impossible(Nearest {
-    below: @in_microns(plates, @possible_through(rest)),
-    above: @in_microns(plates, @possible_after(rest)),
-  })
+  below = @possible_through(rest)
+  above = @possible_after(rest)
+  proof plates_keep_neighbors(self, plates.value(), below, rest, above)
+  :impossible(Nearest { below: @in_microns(plates, below), above: @in_microns(plates, above) })
 }
 
 // Splits a thickness into some thickest plates, and a rest that's below the repeat point.
 fn Table.take_off_repeats(self, steps: Nat) -> (Nat, Size) {
+  claim result.0.value() * @thickest() + result.1 == steps.value() and result.1 < @repeat_point
+  claim result.0.value() == 0 or result.1 >= @repeat_point - @thickest()
+
   last_row = @repeat_point - @thickest()
   beyond = steps.checked_sub(nat(last_row)) else return (Nat.zero(), small(steps))
   (plates, remainder) = divide(beyond, @thickest())
@@ -52,11 +119,22 @@ fn Table.take_off_repeats(self, steps: Nat) -> (Nat, Size) {
 
 // Returns these thickest plates and a best stack for the rest, thickest layer first.
 fn Table.layers(self, plates: Nat, rest: Size) -> List<Layer> {
+  proved require rest < @repeat_point
+  claim if succeeds { is_exact(result, @sizes, @height(plates.value(), rest)) }
+  claim if @is_genuine() and @fewest(rest) is some(pieces) {
+    succeeds and total_pieces(result) == plates.value() + pieces
+  }
+
   var layers = List<Layer>(), left = rest
   thickest_count = plates.add(nat(@take_run(0, edit left)))
   if not thickest_count.is_zero() { layers.push(@layer(0, thickest_count)) }
 
   while left > 0 {
+    invariant left <= rest and is_exact(layers, @sizes, @height(plates.value(), rest - left))
+    invariant if @is_genuine() and @fewest(rest) is some(pieces) {
+      @fewest(left) == plates.value() + pieces - total_pieces(layers)
+    }
+
     position = @choices.at(left) - 1
     if not (0 <= position < @sizes.in_steps.size) { fail BadChoice {} }
     layers.push(@layer(position, nat(@take_run(position, edit left))))
@@ -67,9 +145,20 @@ fn Table.layers(self, plates: Nat, rest: Size) -> List<Layer> {
 
 // Takes off shims of one size for as long as the table chooses that size, and counts them.
 fn Table.take_run(self, position: Size, edit left: Size) -> Size {
+  proved require position < @sizes.in_steps.size, left < @repeat_point
+  claim if succeeds { left == old left - result * @sizes.in_steps[position] }
+  claim if @is_genuine() and @fewest(old left) is some(pieces) {
+    succeeds and @fewest(left) == pieces - result
+  }
+
   size = @sizes.in_steps[position]
   var count: Size = 0
   while @choices.at(left) == position + 1 {
+    invariant left == old left - count * size
+    invariant if @is_genuine() and @fewest(old left) is some(pieces) {
+      @fewest(left) == pieces - count
+    }
+
     if size > left { fail BadChoice {} }
     left -= size
     count += 1
@@ -93,12 +182,16 @@ fn Table.layer(self, position: Size, take count: Nat) -> Layer {
 }
 
 fn Table.in_microns(self, plates: Nat, rest: Size) -> Nat {
+  claim result.value() == @height(plates.value(), rest)
+
   plates.mul(nat(@thickest())).add(nat(rest)).mul(nat(@sizes.step))
 }
 
 fn Table.thickest(self) -> ShimSize { @sizes.in_steps[0] }
 
 fn divide(number: Nat, divisor: ShimSize) -> (Nat, Size) {
+  claim result.0.value() * divisor + result.1 == number.value() and result.1 < divisor
+
   division = number.div_rem(nat(divisor)) else panic("a size is never 0")
   (division.quotient, small(division.remainder))
 }
