@@ -92,6 +92,8 @@ pub fn Table.answer(self, microns: Nat) -> Answer {
 
   // Not even a forged table can set a die at the wrong height.
   claim if succeeds and result is :stack(layers) { is_exact(layers, @sizes, microns.value()) }
+  claim never panics except ["deep recursion"]  // big recurses, on halves of its numbers.
+  claim terminates
 
   (steps, leftover) = divide(microns, @sizes.step)
   (plates, rest) = @take_off_repeats(steps)
@@ -130,6 +132,7 @@ fn Table.layers(self, plates: Nat, rest: Size) -> List<Layer> {
   if not thickest_count.is_zero() { layers.push(@layer(0, thickest_count)) }
 
   while left > 0 {
+    decreases left
     invariant left <= rest and is_exact(layers, @sizes, @height(plates.value(), rest - left))
     invariant if @is_genuine() and @fewest(rest) is some(pieces) {
       @fewest(left) == plates.value() + pieces - total_pieces(layers)
@@ -147,6 +150,7 @@ fn Table.layers(self, plates: Nat, rest: Size) -> List<Layer> {
 fn Table.take_run(self, position: Size, edit left: Size) -> Size {
   proved require position < @sizes.in_steps.size, left < @repeat_point
   claim if succeeds { left == old left - result * @sizes.in_steps[position] }
+  claim if succeeds and @choices.item(old left) == position + 1 { left < old left }
   claim if @is_genuine() and @fewest(old left) is some(pieces) {
     succeeds and @fewest(left) == pieces - result
   }

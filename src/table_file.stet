@@ -13,6 +13,8 @@ pub table Unreadable | message: Str {
 }
 
 pub fn encode(compiled: Table) -> List<u8> {
+  claim decode(result) == compiled
+
   var file = copy signature.bytes
   bytes.encode_to(compiled, edit file)
   file.put_le32(crc.crc32(0, file))
@@ -20,6 +22,8 @@ pub fn encode(compiled: Table) -> List<u8> {
 }
 
 pub fn decode(file: [u8]) -> Table {
+  claim never panics
+
   if not file.starts_with(signature) { fail Unreadable.not_a_table }
   end = file.size - checksum_size
   if end < signature.size or file.load_le32(end) != crc.crc32(0, file[..end]) {
