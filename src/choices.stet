@@ -42,12 +42,10 @@ pub simd fn Choices.push(edit self, block: Block) {
   spec before = @planes
   for bit in 0..@width {
     invariant @planes.size == before.size + bit and @planes[..before.size] == before
-    invariant are_planes_of(@planes[before.size..], block)
 
     @planes.push(masks.bitmask_x64(lane => (block[lane] >> bit) & 1 == 1))
   }
 
-  proof one_more_block(before, @planes, @width)
   prove every lane in 0..block_size { lane_value(@planes[before.size..], lane) == block[lane] } by {
     lane_reads_back(@planes[before.size..], lane, block[lane])
   }
@@ -73,7 +71,6 @@ pub fn Choices.first_nonzero_from(self, start: Size) -> Size? {
   claim every index in start..(result else @size()) { @item(index) == 0 }
 
   var wanted = u64.max_value() <<% (start % block_size)
-  proof edge_masks(start % block_size)
   for block in start / block_size..@block_count() {
     invariant every index in start..block * block_size { @item(index) == 0 }
     invariant every lane in 0..block_size {
@@ -81,7 +78,6 @@ pub fn Choices.first_nonzero_from(self, start: Size) -> Size? {
     }
 
     found = @nonzero_lanes(block, wanted)
-    proof outermost_bits(found)
     if found != 0 { return block * block_size + found.trailing_zeros() }
     wanted = u64.max_value()
   }

@@ -172,8 +172,6 @@ proof fn remainders_differ(
 
   if low % sizes[0] == high % sizes[0] {
     plates = high / sizes[0] - low / sizes[0]
-    prove high - low == plates * sizes[0]
-    prove 1 <= plates <= high_pieces - low_pieces
     adding_plates(sizes, low, plates - 1)
     adding_a_shim(sizes, high - sizes[0], 0)
   }

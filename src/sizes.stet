@@ -53,19 +53,9 @@ fn common_divisor(sizes: [ShimSize]) -> ShimSize {
     invariant every earlier in sizes[..i] { earlier % divisor == 0 }
 
     smaller = divisor.gcd(size)
-    prove every earlier in sizes[..i] { earlier % smaller == 0 } by {
-      divides_in_turn(smaller, divisor, earlier)
-    }
-
+    prove every earlier in sizes[..i] { earlier % smaller == 0 }
     divisor = smaller
   }
 
   divisor
-}
-
-proof fn divides_in_turn(a: Int, b: Int, c: Int) {
-  require a > 0, b > 0, b % a == 0, c % b == 0
-  claim c % a == 0
-
-  prove c == (c / b) * (b / a) * a
 }

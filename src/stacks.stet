@@ -159,9 +159,6 @@ fn Table.take_run(self, position: Size, edit left: Size) -> Size {
   var count: Size = 0
   while @choices.at(left) == position + 1 {
     invariant left == old left - count * size
-    invariant if @is_genuine() and @fewest(old left) is some(pieces) {
-      @fewest(left) == pieces - count
-    }
 
     if size > left { fail BadChoice {} }
     left -= size

@@ -51,11 +51,8 @@ pub fn best_choices(sizes: [ShimSize], repeat_point: Int) -> Choices {
     invariant thickest <= at <= window.size and holds_counts(sizes, window, at, start)
     invariant start % block_size == 0
       and choices.size() == min(start, repeat_point.round_up(block_size))
-    invariant choices.width == sizes.size.bit_width()
-    invariant every thickness in 0..choices.size() {
-      is_best_choice(sizes, thickness, choices.item(thickness))
-    }
 
+    // This is all that the proofs know of the repeat point, and it comes from the check below.
     invariant every thickness in repeat_point..start { is_best_top(sizes, thickness, thickest) }
 
     if at + block_size > window.size {
@@ -90,11 +87,6 @@ simd fn choose_block(sizes: [ShimSize], edit window: [Pieces], at: Size, start: 
   // once.
   var tried: Size = 0
   while tried < sizes.size and sizes[tried] >= block_size {
-    invariant tried <= sizes.size
-    invariant every lane in 0..block_size {
-      leads(sizes, start + lane, tried, best[lane], block[lane])
-    }
-
     under = window[at - sizes[tried]..at - sizes[tried] + block_size]
     choice = u32(tried + 1)
     for lane in 0..block_size {
@@ -106,7 +98,6 @@ simd fn choose_block(sizes: [ShimSize], edit window: [Pieces], at: Size, start: 
         leads(sizes, start + next, tried, best[next], block[next])
       }
 
-      proof trying_a_size(sizes, start + lane, tried, best[lane], block[lane], under[lane])
       pieces = under[lane] + 1
       block[lane] = if pieces < best[lane] { choice } else { block[lane] }
       best[lane] = min(pieces, best[lane])
@@ -122,22 +113,11 @@ simd fn choose_block(sizes: [ShimSize], edit window: [Pieces], at: Size, start: 
   for lane in 0..block_size {
     invariant holds_counts(sizes, window, at + lane, start + lane)
     invariant every done in 0..lane { is_best_choice(sizes, start + done, block[done]) }
-    invariant every next in lane..block_size {
-      leads(sizes, start + next, tried, best[next], block[next])
-    }
 
     var least = best[lane], choice = block[lane]
     for position in tried..sizes.size {
       invariant leads(sizes, start + lane, position, least, choice)
 
-      proof trying_a_size(
-        sizes,
-        start + lane,
-        position,
-        least,
-        choice,
-        window[at + lane - sizes[position]],
-      )
       pieces = window[at + lane - sizes[position]] + 1
       choice = if pieces < least { u32(position + 1) } else { choice }
       least = min(pieces, least)

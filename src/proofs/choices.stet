@@ -13,37 +13,12 @@ spec fn lane_value(planes: [u64], lane: Int) -> Int {
   Int(has_bit(planes[0], lane)) + 2 * lane_value(planes[1..], lane)
 }
 
-spec fn are_planes_of(planes: [u64], block: Block) -> Bool {
-  every bit in 0..planes.size {
-    every lane in 0..block_size { has_bit(planes[bit], lane) == has_bit32(block[lane], bit) }
-  }
-}
-
 proof fn lane_reads_back(planes: [u64], lane: Int, choice: u32) {
   require planes.size <= 32, Int(choice) < 1 << planes.size
   require every bit in 0..planes.size { has_bit(planes[bit], lane) == has_bit32(choice, bit) }
   claim lane_value(planes, lane) == choice
 
-  if planes.size > 0 {
-    halving_shifts_bits(choice)
-    lane_reads_back(planes[1..], lane, choice >> 1)
-  }
-}
-
-proof fn halving_shifts_bits(choice: u32) {
-  claim choice == 2 * Int(choice >> 1) + Int(has_bit32(choice, 0)) by bits
-  claim every bit in 0..31 { has_bit32(choice >> 1, bit) == has_bit32(choice, bit + 1) } by bits
-}
-
-proof fn one_more_block(before: [u64], after: [u64], width: Width) {
-  require before.size % width == 0,
-    after.size == before.size + width,
-    after[..before.size] == before
-  claim after.size % width == 0 and after.size / width == before.size / width + 1
-  claim block_planes(after, width, before.size / width) == after[before.size..]
-  claim every block in 0..before.size / width {
-    block_planes(after, width, block) == block_planes(before, width, block)
-  }
+  if planes.size > 0 { lane_reads_back(planes[1..], lane, choice >> 1) }
 }
 
 proof fn lanes_combine(a: u64, b: u64) {

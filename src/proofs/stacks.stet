@@ -23,7 +23,6 @@ proof fn no_pile_beats_fewest(sizes: Sizes, shims: [Int]) {
   if shims.size > 0
       and sizes.in_steps.find_where(size => size * sizes.step == shims[0]) is some(position) {
     no_pile_beats_fewest(sizes, shims[1..])
-    prove shims[0] / sizes.step == sizes.in_steps[position]
     optimum.adding_a_shim(sizes.in_steps, steps_in(sizes, shims[1..]), position)
   }
 }
@@ -66,7 +65,7 @@ proof fn a_gap_has_no_pile(sizes: Sizes, below: Int, above: Int) {
   claim are_neighbors(sizes, below * sizes.step, above * sizes.step)
 
   fewest_has_a_pile(sizes, below)
-  fewest_has_a_pile(sizes, above)
+  fewest_has_a_pile(sizes, above)  // Both ends of the gap can be made.
   prove every pile: Pile {
     if pile.is_from(sizes) {
       not (below * sizes.step < pile.shims.sum() < above * sizes.step)

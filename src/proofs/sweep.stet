@@ -25,24 +25,6 @@ spec fn leads(sizes: [ShimSize], thickness: Int, tried: Int, pieces: Int, choice
     and fewest(sizes, thickness - sizes[choice - 1]) == pieces - 1
 }
 
-proof fn trying_a_size(
-  sizes: [ShimSize],
-  thickness: Int,
-  tried: Int,
-  pieces: Int,
-  choice: Int,
-  under: Int,
-) {
-  require 0 <= tried < sizes.size, thickness >= 0, counts_fit(sizes, thickness)
-  require leads(sizes, thickness, tried, pieces, choice)
-  require under == (fewest(sizes, thickness - sizes[tried]) else impossible)
-  claim if under + 1 < pieces {
-    leads(sizes, thickness, tried + 1, under + 1, tried + 1)
-  } else {
-    leads(sizes, thickness, tried + 1, pieces, choice)
-  }
-}
-
 proof fn counts_fit_in_a_sweep(sizes: [ShimSize], end: Int) {
   require is_thickest_first(sizes), end <= sizes[0] * sizes[0] + sizes[0] + block_size
   claim counts_fit(sizes, end)
