@@ -48,7 +48,10 @@ fn run(command: Command) -> u8 {
 }
 
 fn compile(sizes: SizeList, out: cli.File) {
-  compiled = stacks.compile(Sizes(sizes))
+  compiled = stacks.compile(Sizes(sizes)) catch e {
+    fail Stopped { message: "these sizes need {e.choices} choices, which won't fit in memory" }
+  }
+
   io.save(out.path(), table_file.encode(compiled)) catch e { fail stopped_by(e) }
   Console.print(report.summary(compiled))
 }

@@ -29,6 +29,9 @@ pub type Answer = stack(List<Layer>) | impossible(Nearest)
 // A table's choices don't lead down to 0, which can't happen to one that was compiled.
 pub type BadChoice {}
 
+// The sizes need more choices than any machine's memory could hold.
+pub data TooLarge { choices: Int }
+
 // Any combination of shims, each in microns.
 pub spec data Pile { shims: List<Int> }
 
@@ -81,9 +84,10 @@ pub spec fn Table.is_genuine(self) -> Bool {
 }
 
 pub fn compile(sizes: Sizes) -> Table {
-  claim result.sizes == sizes and result.is_genuine()
+  claim if succeeds { result.sizes == sizes and result.is_genuine() }
 
   repeat_point = remainders.repeat_point(sizes.in_steps)
+  if repeat_point > Size.max_items() { fail TooLarge { choices: repeat_point } }
   Table { sizes, repeat_point, choices: sweep.best_choices(sizes.in_steps, repeat_point) }
 }
 

@@ -15,6 +15,13 @@ expect_equal "$("$PROGRAM" query close.shims 645083801 645109201 645134601)" \
 645134601: 25400 pieces, 1 x 25400 + 25399 x 25399"
 [ "$(wc -c < close.shims)" -lt $((645109202 * 2 / 8 + 100)) ]
 
+# The least such pair that has over 2^48 choices is refused with a message.
+code=0
+"$PROGRAM" compile 16777216 16777217 --out huge.shims 2> err || code=$?
+expect_equal "$code $(cat err)" \
+  "2 shims: these sizes need 281474976710657 choices, which won't fit in memory"
+[ ! -e huge.shims ]
+
 # An inch set, at every micron up to 200 mm, against a plain count that knows nothing of repeats.
 sizes="25 38 51 76 102 127 254 381 508 762 1016 1575 3175 6350 12700 25400"
 "$PROGRAM" compile $sizes --out inch.shims > /dev/null
