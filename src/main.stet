@@ -10,10 +10,9 @@ import ./table_file { Unreadable }
 
 // Finds the stack with the fewest shims for any thickness. All numbers are whole microns.
 type Command =
-  | compile(sizes: SizeList, CompileOptions)  // make a table for these shim sizes
-  // find their stacks, or those of the numbers on standard input
-  | query(file: cli.File, thicknesses: List<Text>)
-  | show(file: cli.File)  // describe a table
+  | compile(sizes: SizeList, CompileOptions)        // make a table for these shim sizes
+  | query(file: cli.File, thicknesses: List<Text>)  // answer these, or those on standard input
+  | show(file: cli.File)                            // describe a table
 
 type SizeList = List<ShimSize> where it.size > 0
 
