@@ -12,3 +12,10 @@
 5. Every thickness gets an answer, however large it is.
 6. The table stops at the point where the best stacks start to repeat, and takes a few bits for each choice.
 7. A saved table gives the answers that it was compiled with. If the file has been damaged, I'm told so.
+
+## Other rules
+- Of two stacks with equally few pieces, the answer is the one with more of the thicker shims.
+- 0 is a possible thickness, made of no shims. So it's the lower neighbor of anything thinner than the thinnest shim.
+- The order of the sizes doesn't matter, and nor does naming one twice.
+- A thickness is plain digits, with no sign, comma or unit. A query stops at the first word that isn't one, after answering those before it.
+- `compile` replaces the file at `--out`. If it's interrupted, the file is the old one or the new one.
