@@ -28,6 +28,17 @@ expect_text out '800: 2 pieces, 2 x 400'
 echo 810 | expect_exit 1 "$PROGRAM" query room.shims
 expect_text out '810: impossible, nearest are 800 and 825'
 
+# Lost answers are reported, even if a thickness was impossible. A slow reader doesn't lose any.
+query_to_full_disk() { "$PROGRAM" query room.shims "$@" > /dev/full; }
+expect_exit 101 query_to_full_disk 800
+expect_exit 101 query_to_full_disk 800 810
+expect_text err "the answers couldn't be written"
+seq 100000 | expect_exit 101 query_to_full_disk
+
+{ "$PROGRAM" query room.shims $(seq 2000) || echo "exit code $?"; } | { sleep 1; tail -n 2; } > out
+expect_text out '2000: 4 pieces, 4 x 500'
+[ "$(tail -n 1 out)" = 'exit code 1' ]
+
 expect_exit 2 "$PROGRAM" show missing
 expect_text err 'no such file or folder'
 
