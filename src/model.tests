@@ -28,3 +28,34 @@ pub fn fewest_pieces(sizes: [ShimSize], end: Size) -> List<Int?> {
 pub fn is_in_a_best_stack(fewest: [Int?], thickness: Size, size: Int) -> Bool {
   size <= thickness and fewest[thickness - size] is some(below) and fewest[thickness] == below + 1
 }
+
+// Returns the best stack for each thickness below `end`, as a count of each size, or none where
+// it's impossible. The sizes come thickest first. It compares whole stacks, and not just their top
+// shims.
+pub fn best_stacks(sizes: [ShimSize], end: Size) -> List<List<Size>?> {
+  var stacks: List<List<Size>?> = [List.filled(sizes.size, Size(0))]
+  for thickness in 1..end {
+    var best: List<Size>? = none
+    for position, size in sizes {
+      if size <= thickness and stacks[thickness - size] is some(below) {
+        var counts = copy below
+        counts[position] += 1
+        if best is some(other) and not beats(counts, other) { continue }
+        best = counts
+      }
+    }
+
+    stacks.push(best)
+  }
+
+  stacks
+}
+
+// Fewer pieces win, and then more of the thicker shims.
+fn beats(counts: [Size], other: [Size]) -> Bool {
+  if counts.sum() == other.sum() { counts > other } else { counts.sum() < other.sum() }
+}
+
+pub fn thickest_first(sizes: [ShimSize]) -> List<ShimSize> {
+  Set.of(sizes).keys().sorted().reversed()
+}

@@ -45,21 +45,33 @@ test "a thickness far beyond 64 bits" {
     == :impossible(Nearest { below: base, above: base.add(nat(25)) })
 }
 
-fn expect_the_models_answer(compiled: Table, sizes: [ShimSize], fewest: [Int?], microns: Size) {
-  match compiled.answer(nat(microns)) {
-    :stack(layers) => {
-      expect layers.all(
-        layer => sizes.any(size => size == layer.microns) and small(layer.count) > 0
-      )
-      expect layers.sum(layer => small(layer.count) * layer.microns) == microns
-      expect fewest[microns] == layers.sum(layer => Int(small(layer.count)))
-      for i in 1..layers.size { expect layers[i].microns < layers[i - 1].microns }
-    }
-    :impossible(nearest) => {
-      expect fewest[microns] is none
-      expect fewest[..microns].find_last_where(pieces => pieces is not none) == small(nearest.below)
-      expect fewest[microns..].find_where(pieces => pieces is not none)
-        == small(nearest.above) - microns
+test "of two stacks that tie, the answer has more of the thicker shims" {
+  // 5 + 4 would do as well.
+  expect compile(Sizes([3, 4, 5, 6])).answer(nat(9)) == stack_of([(1, 6), (1, 3)])
+
+  // With the same thickest plates, it's the next size that decides, here against two 5s.
+  expect compile(Sizes([3, 5, 7, 100])).answer(nat(100_010))
+    == stack_of([(1000, 100), (1, 7), (1, 3)])
+}
+
+fn models_answer(sizes: [ShimSize], best: [List<Size>?], microns: Size) -> Answer? {
+  if best[microns] is some(counts) {
+    layers = List.filled_by(sizes.size, i => (counts[i], Int(sizes[i])))
+    return stack_of(layers.filter(((count, _)) => count > 0))
+  }
+
+  below = try best[..microns].find_last_where(stack => stack is not none)
+  between(below, microns + try best[microns..].find_where(stack => stack is not none))
+}
+
+test "answers match the model for every set of sizes up to 10" {
+  all_sizes = List.filled_by(10, i => ShimSize(10 - i))
+  for members in 1..1 << 10 {
+    sizes = all_sizes.filter(size => (members >> (size - 1)) & 1 == 1)
+    compiled = compile(Sizes(sizes))
+    best = model.best_stacks(sizes, 130)
+    for microns in 0..120 {
+      expect compiled.answer(nat(microns)) == models_answer(sizes, best, microns)
     }
   }
 }
@@ -68,13 +80,14 @@ test "answers match the model near 0, around the repeat point and beyond it" (
   small_sizes: SmallSizes,
   scale: Scale,
 ) {
-  sizes = small_sizes.map(size => ShimSize(size * scale))
-  compiled = compile(Sizes(sizes))
+  given = small_sizes.map(size => ShimSize(size * scale))
+  compiled = compile(Sizes(given))
   point = compiled.repeat_point * compiled.sizes.step
-  fewest = model.fewest_pieces(sizes, point + 3000)
+  sizes = model.thickest_first(given)
+  best = model.best_stacks(sizes, point + 3000)
   for middle in [50, point / 2, point, point + 2000] {
     for microns in max(middle - 50, 0)..middle + 50 {
-      expect_the_models_answer(compiled, sizes, fewest, microns)
+      expect compiled.answer(nat(microns)) == models_answer(sizes, best, microns)
     }
   }
 }
