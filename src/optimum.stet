@@ -25,6 +25,14 @@ pub spec fn is_best_top(sizes: [ShimSize], thickness: Int, size: Int) -> Bool {
   fewest(sizes, thickness - size) is some(under) and fewest(sizes, thickness) == under + 1
 }
 
+// Whether the size at this position is the thickest that any best stack can have on top.
+pub spec fn is_thickest_top(sizes: [ShimSize], thickness: Int, position: Int) -> Bool {
+  0 <= position < sizes.size
+    and is_best_top(sizes, thickness, sizes[position])
+    and fewest(sizes, thickness) is some(pieces)
+    and if fewest_topped(sizes, thickness, position) is some(with_thicker) { with_thicker > pieces }
+}
+
 pub proof fn adding_a_shim(sizes: [ShimSize], thickness: Int, position: Int) {
   require 0 <= position < sizes.size
   claim if fewest(sizes, thickness) is some(under) {
@@ -57,15 +65,22 @@ pub spec fn best_position(sizes: [ShimSize], thickness: Int, tried: Int) -> Int 
   }
 }
 
-// If the thickest plate lies just under a best stack's top shim, the two can change places.
-proof fn thickest_can_rise(sizes: [ShimSize], thickness: Int, position: Int) {
-  require 0 <= position < sizes.size, is_best_top(sizes, thickness, sizes[position])
-  claim if is_best_top(sizes, thickness - sizes[position], sizes[0]) {
-    is_best_top(sizes, thickness, sizes[0])
+// A best stack's top shim can change places with the one under it.
+pub proof fn can_rise(sizes: [ShimSize], thickness: Int, top: Int, under: Int) {
+  require 0 <= top < sizes.size, 0 <= under < sizes.size, is_best_top(sizes, thickness, sizes[top])
+  claim if is_best_top(sizes, thickness - sizes[top], sizes[under]) {
+    is_best_top(sizes, thickness, sizes[under])
   }
 
-  adding_a_shim(sizes, thickness - sizes[position] - sizes[0], position)
-  adding_a_shim(sizes, thickness - sizes[0], 0)
+  adding_a_shim(sizes, thickness - sizes[top] - sizes[under], top)
+  adding_a_shim(sizes, thickness - sizes[under], under)
+}
+
+pub proof fn no_thicker_top(sizes: [ShimSize], thickness: Int, position: Int) {
+  require is_thickest_top(sizes, thickness, position)
+  claim every thicker in 0..position { not is_best_top(sizes, thickness, sizes[thicker]) } by {
+    adding_a_tried_shim(sizes, thickness - sizes[thicker], thicker, position)
+  }
 }
 
 // Whether the thickest plate tops a best stack for one whole row of thicknesses from this point.
@@ -74,7 +89,7 @@ pub spec fn repeats_for_a_row(sizes: [ShimSize], point: Int) -> Bool {
     and every thickness in point..point + sizes[0] { is_best_top(sizes, thickness, sizes[0]) }
 }
 
-proof fn repeats_forever(sizes: [ShimSize], point: Int, thickness: Int) {
+pub proof fn repeats_forever(sizes: [ShimSize], point: Int, thickness: Int) {
   require is_thickest_first(sizes), repeats_for_a_row(sizes, point), thickness >= point
   decreases thickness - point
   claim is_best_top(sizes, thickness, sizes[0])
@@ -84,7 +99,7 @@ proof fn repeats_forever(sizes: [ShimSize], point: Int, thickness: Int) {
     adding_a_shim(sizes, thickness - sizes[0], 0)
     top = best_position(sizes, thickness, sizes.size)
     repeats_forever(sizes, point, thickness - sizes[top])
-    thickest_can_rise(sizes, thickness, top)
+    can_rise(sizes, thickness, top, 0)
   }
 }
 
@@ -153,7 +168,7 @@ proof fn thin_all_the_way(sizes: [ShimSize], thickness: Int) {
 
   if thickness > 0 {
     top = best_position(sizes, thickness, sizes.size)
-    thickest_can_rise(sizes, thickness, top)
+    can_rise(sizes, thickness, top, 0)
     thin_all_the_way(sizes, thickness - sizes[top])
   }
 }

@@ -1,5 +1,5 @@
 // The compiled table, and the answers that it gives.
-part proofs/stacks
+part proofs/stacks, proofs/ties
 
 import big { Nat }
 import bytes { Bytes }
@@ -45,11 +45,13 @@ pub spec fn total_microns(layers: [Layer]) -> Int {
 
 pub spec fn total_pieces(layers: [Layer]) -> Int { layers.sum(layer => layer.count.value()) }
 
-// Rules 1 to 4 of NOTES.md. It knows nothing of steps, remainders or tables.
+// Rules 1 to 4 of NOTES.md, and the rule for ties. It knows nothing of steps, remainders or tables.
 pub spec fn is_right(answer: Answer, sizes: Sizes, microns: Int) -> Bool {
   match answer {
-    :stack(layers) =>
-      is_exact(layers, sizes, microns) and is_unbeaten(sizes, microns, total_pieces(layers))
+    :stack(layers) => is_exact(layers, sizes, microns)
+      and is_unbeaten(sizes, microns, total_pieces(layers))
+      and is_in_order(layers)
+      and wins_ties(layers, sizes)
     :impossible(nearest) => nearest.below.value() < microns < nearest.above.value()
       and are_neighbors(sizes, nearest.below.value(), nearest.above.value())
   }
@@ -63,6 +65,39 @@ spec fn is_unbeaten(sizes: Sizes, microns: Int, pieces: Int) -> Bool {
   every pile: Pile {
     if pile.is_from(sizes) and pile.shims.sum() == microns { pile.shims.size >= pieces }
   }
+}
+
+// Whether the layers come thickest first, with none empty and no size named twice.
+spec fn is_in_order(layers: [Layer]) -> Bool {
+  (every layer in layers { layer.count.value() > 0 })
+    and every i in 1..layers.size { layers[i].microns < layers[i - 1].microns }
+}
+
+// Wherever an equally good pile first differs from this stack, the stack has the thicker shim. That
+// holds for a pile in any order, and so for one that's sorted thickest first.
+spec fn wins_ties(layers: [Layer], sizes: Sizes) -> Bool {
+  every pile: Pile {
+    if pile.is_from(sizes)
+        and pile.shims.sum() == total_microns(layers)
+        and pile.shims.size == total_pieces(layers) {
+      not starts_thicker(pile.shims, shims_in(layers))
+    }
+  }
+}
+
+spec fn starts_thicker(shims: [Int], others: [Int]) -> Bool {
+  if shims.size == 0 or others.size == 0 { return false }
+  if shims[0] == others[0] { starts_thicker(shims[1..], others[1..]) } else { shims[0] > others[0] }
+}
+
+spec fn shims_in(layers: [Layer]) -> [Int] {
+  layers.flat_map(layer => copies(layer.microns, layer.count.value()))
+}
+
+spec fn copies(shim: Int, count: Int) -> [Int] {
+  claim result.size == max(count, 0) and every copied in result { copied == shim }
+
+  if count <= 0 { [] } else { [shim] + copies(shim, count - 1) }
 }
 
 spec fn are_neighbors(sizes: Sizes, below: Int, above: Int) -> Bool {
@@ -103,6 +138,7 @@ pub fn Table.answer(self, microns: Nat) -> Answer {
   (plates, rest) = @take_off_repeats(steps)
   if leftover == 0 and @is_possible(rest) {
     proof plates_and_rest_are_unbeaten(self, plates.value(), rest)
+    proof plates_and_rest_win_ties(self, plates.value(), rest)
     return :stack(@layers(plates, rest))
   }
 
@@ -131,15 +167,31 @@ fn Table.layers(self, plates: Nat, rest: Size) -> List<Layer> {
     succeeds and total_pieces(result) == plates.value() + pieces
   }
 
+  claim if @is_genuine() and succeeds {
+    is_in_order(result) and shims_in(result) == @run(0, plates.value()) + @preferred(rest)
+  }
+
   var layers = List<Layer>(), left = rest
   thickest_count = plates.add(nat(@take_run(0, edit left)))
+  spec all_plates = thickest_count.value()
+  proof copies_add_up(@shim(0), plates.value(), all_plates - plates.value())
   if not thickest_count.is_zero() { layers.push(@layer(0, thickest_count)) }
+  prove shims_in(layers) == @run(0, all_plates)
 
   while left > 0 {
     decreases left
     invariant left <= rest and is_exact(layers, @sizes, @height(plates.value(), rest - left))
     invariant if @is_genuine() and @fewest(rest) is some(pieces) {
       @fewest(left) == plates.value() + pieces - total_pieces(layers)
+    }
+
+    invariant if @is_genuine() {
+      shims_in(layers) + @preferred(left) == @run(0, plates.value()) + @preferred(rest)
+    }
+
+    invariant if @is_genuine() {
+      is_in_order(layers)
+        and if layers.last() is some(layer) { @goes_on_thinner(left, layer.microns) }
     }
 
     position = @choices.at(left) - 1
@@ -159,12 +211,27 @@ fn Table.take_run(self, position: Size, edit left: Size) -> Size {
     succeeds and @fewest(left) == pieces - result
   }
 
+  claim if @is_genuine() and succeeds {
+    @preferred(old left) == @run(position, result) + @preferred(left)
+  }
+
+  claim if @is_genuine() and succeeds and result > 0 { @goes_on_thinner(left, @shim(position)) }
+
   size = @sizes.in_steps[position]
   var count: Size = 0
   while @choices.at(left) == position + 1 {
     invariant left == old left - count * size
+    invariant if @is_genuine() {
+      @preferred(old left) == @run(position, count) + @preferred(left)
+    }
+
+    invariant if @is_genuine() and count > 0 and @choices.item(left) != position + 1 {
+      @goes_on_thinner(left, @shim(position))
+    }
 
     if size > left { fail BadChoice {} }
+    proof choice_is_preferred(self, left, position, count)
+    proof choices_never_thicken(self, left, position)
     left -= size
     count += 1
   }

@@ -22,7 +22,7 @@ const min_slide = 4096
 
 pub spec fn is_best_choice(sizes: [ShimSize], thickness: Int, choice: Int) -> Bool {
   if choice == no_shim { return thickness == 0 or fewest(sizes, thickness) is none }
-  1 <= choice <= sizes.size and is_best_top(sizes, thickness, sizes[choice - 1])
+  optimum.is_thickest_top(sizes, thickness, choice - 1)
 }
 
 // Returns the choices below the repeat point, rounded up to a whole block. It sweeps one thickest

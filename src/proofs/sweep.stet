@@ -23,6 +23,7 @@ spec fn leads(sizes: [ShimSize], thickness: Int, tried: Int, pieces: Int, choice
   1 <= choice <= sizes.size
     and topped == pieces
     and fewest(sizes, thickness - sizes[choice - 1]) == pieces - 1
+    and (optimum.fewest_topped(sizes, thickness, choice - 1) else impossible) > pieces
 }
 
 proof fn counts_fit_in_a_sweep(sizes: [ShimSize], end: Int) {
