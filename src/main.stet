@@ -57,6 +57,13 @@ fn finish_with_impossible() -> u8 {
 }
 
 fn compile(sizes: SizeList, out: cli.File) {
+  // What's saved reads back as a genuine table, for exactly the sizes that were given.
+  claim before io.save(_, contents, _) {
+    table_file.decode(contents) returns saved and saved.is_genuine() and saved.sizes.are(sizes)
+  }
+
+  claim if succeeds { io.save returned _ }
+
   compiled = stacks.compile(Sizes(sizes)) catch e {
     fail Stopped { message: "these sizes need {e.choices} choices, which won't fit in memory" }
   }
@@ -67,6 +74,29 @@ fn compile(sizes: SizeList, out: cli.File) {
 
 // Returns whether every thickness was possible.
 fn query(file: cli.File, thicknesses: [Text]) -> Bool {
+  // Each line spells the table's answer for the thickness that was just read, and that answer is
+  // right if the table is one that `compile` made.
+  claim before Console.print(line) {
+    last load returned loaded
+      and last parse_thickness returned asked
+      and last Table.answer returned given
+      and line == report.spelled(asked.value(), given)
+      and if loaded.is_genuine() { stacks.is_right(given, loaded.sizes, asked.value()) }
+  }
+
+  // The operands are taken in order, and each thickness gets its line before the next is read.
+  claim before parse_thickness(word) {
+    Console.print.calls.size == parse_thickness.calls.size
+      and if thicknesses.size > 0 { thicknesses.get(parse_thickness.calls.size) == word }
+  }
+
+  claim if succeeds {
+    Console.print.calls.size == parse_thickness.calls.size
+      and parse_thickness.calls.size >= thicknesses.size
+  }
+
+  claim if succeeds { result == not Table.answer returned :impossible(_) }
+
   compiled = load(file)
   var all_possible = true
   for_each_thickness(thicknesses, microns => {
@@ -91,6 +121,9 @@ fn for_each_thickness(operands: [Text], handle: fn(Nat) fails Stopped) {
 }
 
 fn parse_thickness(word: Str) -> Nat {
+  claim succeeds == (word.size > 0 and every digit in word.bytes { '0' <= digit <= '9' })
+  claim if succeeds { result.value() == value_of_digits(word, 10) }
+
   Nat.parse_decimal(word, max_digits: system.no_limit)
     else fail Stopped { message: "\"{word}\" isn't a whole number of microns" }
 }

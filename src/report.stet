@@ -12,7 +12,35 @@ pub fn summary(compiled: Table) -> Text {
     """
 }
 
+// An answer's line, in terms of the numbers that `stacks.is_right` judges.
+pub spec fn spelled(microns: Int, answer: Answer) -> [u8] {
+  match answer {
+    :stack(layers) => {
+      pieces = stacks.total_pieces(layers)
+      noun = if pieces == 1 { " piece" } else { " pieces" }
+      decimal(microns) + ": " + decimal(pieces) + noun + spelled_layers(layers)
+    }
+    :impossible(nearest) => decimal(microns)
+      + ": impossible, nearest are "
+      + decimal(nearest.below.value())
+      + " and "
+      + decimal(nearest.above.value())
+  }
+}
+
+spec fn spelled_layers(layers: [Layer]) -> [u8] {
+  last = layers.last() else return []
+  separator = if layers.size == 1 { ", " } else { " + " }
+  spelled_layers(layers[..layers.size - 1])
+    + separator
+    + decimal(last.count.value())
+    + " x "
+    + signed_decimal(last.microns)
+}
+
 pub fn answer_line(microns: Nat, answer: Answer) -> Text {
+  claim result == spelled(microns.value(), answer)
+
   match answer {
     :stack(layers) => stack_line(microns, layers)
     :impossible(nearest) => "{microns}: impossible, nearest are {nearest.below} and {nearest.above}"
@@ -21,11 +49,18 @@ pub fn answer_line(microns: Nat, answer: Answer) -> Text {
 
 fn stack_line(microns: Nat, layers: [Layer]) -> Text {
   var pieces = Nat.zero()
-  for layer in layers { pieces = pieces.add(layer.count) }
+  for i, layer in layers {
+    invariant pieces.value() == stacks.total_pieces(layers[..i])
+
+    pieces = pieces.add(layer.count)
+  }
 
   noun = if pieces.to_u64() == 1 { "piece" } else { "pieces" }
   var line = "{microns}: {pieces} {noun}"
+  spec heading = line
   for i, layer in layers {
+    invariant line == heading + spelled_layers(layers[..i])
+
     line.add(if i == 0 { ", " } else { " + " })
     line.add("{layer.count} x {layer.microns}")
   }

@@ -25,13 +25,17 @@ pub spec fn Sizes.has(self, microns: Int) -> Bool {
   any size in @in_steps { size * @step == microns }
 }
 
+// Whether these are the given sizes, with none left out and none added.
+pub spec fn Sizes.are(self, microns: [ShimSize]) -> Bool {
+  (every size in microns { @has(size) }) and every size in @in_steps {
+    any given in microns { given == size * @step }
+  }
+}
+
 // The sizes may come in any order, and more than once.
 pub fn Sizes.new(microns: [ShimSize]) -> Sizes {
   require microns.size > 0
-  claim every size in microns { result.has(size) }
-  claim every size in result.in_steps {
-    any given in microns { given == size * result.step }
-  }
+  claim result.are(microns)
 
   step = common_divisor(microns)
   scaled = microns.map(size => ShimSize(size / step))
