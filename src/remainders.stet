@@ -5,7 +5,10 @@
 // shim moves it to another column, and either reaches the next row too, or is a spare piece: one
 // more than the rows alone would need. So far enough down a column, the best stack is the path of
 // thinner shims that gets to that column with the fewest spare pieces, and then thickest plates.
-import ./sizes { ShimSize }
+part proofs/round_robin
+
+import ./euclid
+import ./sizes { ShimSize, max_size }
 
 // A path's cost has its spare pieces in the high half and its rows in the low half. One comparison
 // then picks the path with fewer spare pieces, and the thinner one if they tie.
@@ -36,12 +39,36 @@ pub fn repeat_point(sizes: [ShimSize]) -> Int {
 // the cycle's cheapest, and the second only has to go on while it still finds something better.
 fn allow_size(edit costs: [Int], size: ShimSize) {
   require size < costs.size
+  proved require costs.size <= max_size, every cost in costs { 0 <= cost <= unreached }
+  claim is_settled(costs, size) and is_lowered(costs, old costs, size)
+  claim never panics
+  claim terminates
 
   cycles = size.gcd(costs.size)
   lap = costs.size / cycles
   for start in 0..cycles {
+    invariant is_lowered(costs, old costs, size)
+    invariant every passed in 0..costs.size {
+      if passed % cycles < start { is_settled_at(costs, size, passed) }
+    }
+
+    proof cycle_is_whole(size, costs.size, start)
     var remainder = start, cost = costs[start]
     for added in 0..2 * lap {
+      invariant is_lowered(costs, old costs, size)
+      invariant remainder == walked(size, costs.size, start, added)
+        and 0 <= remainder < costs.size
+        and cost == costs[remainder]
+      invariant added < 2 * lap and if added >= lap { cost >= costs[start] }
+      invariant every passed in 0..costs.size {
+        if passed != remainder and is_passed(size, costs.size, start, added, passed) {
+          is_settled_at(costs, size, passed)
+        }
+      }
+
+      spec from = remainder
+      spec before = costs
+      proof walking_on(size, costs.size, start, added)
       remainder += size
       reaches_next_row = remainder >= costs.size
       if reaches_next_row { remainder -= costs.size }
@@ -50,6 +77,7 @@ fn allow_size(edit costs: [Int], size: ShimSize) {
       if added >= lap and cost >= costs[remainder] { break }
       cost = min(cost, costs[remainder])
       costs[remainder] = cost
+      proof lowering_one(costs, before, old costs, size, from)
     }
   }
 }
