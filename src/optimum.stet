@@ -187,19 +187,19 @@ proof fn remainders_differ(
 
   if low % sizes[0] == high % sizes[0] {
     plates = high / sizes[0] - low / sizes[0]
-    adding_plates(sizes, low, plates - 1)
+    adding_shims(sizes, low, 0, plates - 1)
     adding_a_shim(sizes, high - sizes[0], 0)
   }
 }
 
-proof fn adding_plates(sizes: [ShimSize], thickness: Int, plates: Int) {
-  require sizes.size > 0, plates >= 0
+pub proof fn adding_shims(sizes: [ShimSize], thickness: Int, position: Int, count: Int) {
+  require 0 <= position < sizes.size, count >= 0
   claim if fewest(sizes, thickness) is some(under) {
-    fewest(sizes, thickness + plates * sizes[0]) is some(pieces) and pieces <= under + plates
+    fewest(sizes, thickness + count * sizes[position]) is some(pieces) and pieces <= under + count
   }
 
-  if plates > 0 {
-    adding_plates(sizes, thickness, plates - 1)
-    adding_a_shim(sizes, thickness + (plates - 1) * sizes[0], 0)
+  if count > 0 {
+    adding_shims(sizes, thickness, position, count - 1)
+    adding_a_shim(sizes, thickness + (count - 1) * sizes[position], position)
   }
 }

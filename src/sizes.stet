@@ -21,6 +21,15 @@ pub spec fn is_thickest_first(sizes: [ShimSize]) -> Bool {
   sizes.size > 0 and every i in 1..sizes.size { sizes[i] < sizes[i - 1] and sizes[i] < sizes[0] }
 }
 
+// What `Sizes.new` guarantees of the sizes in steps, since its step is the greatest there is.
+pub spec fn has_no_common_divisor(sizes: [ShimSize]) -> Bool {
+  every divisor in 2..=max_size { not divides_all(divisor, sizes) }
+}
+
+pub spec fn divides_all(divisor: Int, sizes: [ShimSize]) -> Bool {
+  divisor > 0 and every size in sizes { size % divisor == 0 }
+}
+
 pub spec fn Sizes.has(self, microns: Int) -> Bool {
   any size in @in_steps { size * @step == microns }
 }
@@ -36,13 +45,23 @@ pub spec fn Sizes.are(self, microns: [ShimSize]) -> Bool {
 pub fn Sizes.new(microns: [ShimSize]) -> Sizes {
   require microns.size > 0
   claim result.are(microns)
+  claim has_no_common_divisor(result.in_steps)
+  claim never panics
+  claim terminates
 
   step = common_divisor(microns)
   scaled = microns.map(size => ShimSize(size / step))
   prove every i in 0..microns.size { scaled[i] * step == microns[i] }
+  spec unsorted = scaled
   var in_steps = scaled.sorted()
   in_steps.dedup()
   in_steps.reverse()
+  prove every size in unsorted { in_steps.has(size) }
+  prove every size in in_steps { unsorted.has(size) }
+  prove every divisor in 2..=max_size { not divides_all(divisor, in_steps) } by {
+    if divides_all(divisor, in_steps) { larger_step(microns, unsorted, step, divisor) }
+  }
+
   Sizes { step, in_steps }
 }
 
@@ -50,11 +69,17 @@ pub fn Sizes.in_microns(self) -> List<Int> { @in_steps.map(size => size * @step)
 
 fn common_divisor(sizes: [ShimSize]) -> ShimSize {
   require sizes.size > 0
-  claim every size in sizes { size % result == 0 }
+  claim divides_all(result, sizes)
+  claim every other in 1..=max_size {
+    if divides_all(other, sizes) { result % other == 0 }
+  }
 
   var divisor = sizes[0]
   for i, size in sizes {
     invariant every earlier in sizes[..i] { earlier % divisor == 0 }
+    invariant every other in 1..=max_size {
+      if divides_all(other, sizes) { divisor % other == 0 }
+    }
 
     smaller = divisor.gcd(size)
     prove every earlier in sizes[..i] { earlier % smaller == 0 }
@@ -62,4 +87,18 @@ fn common_divisor(sizes: [ShimSize]) -> ShimSize {
   }
 
   divisor
+}
+
+proof fn larger_step(microns: [ShimSize], scaled: [ShimSize], step: Int, divisor: Int) {
+  require microns.size == scaled.size > 0, step > 0, divisor > 1, divides_all(divisor, scaled)
+  require every i in 0..microns.size { scaled[i] * step == microns[i] }
+  claim divides_all(divisor * step, microns)
+    and divisor * step <= max_size
+    and step % (divisor * step) != 0
+
+  prove every i in 0..microns.size { microns[i] % (divisor * step) == 0 } by {
+    division_is_unique(microns[i], divisor * step, scaled[i] / divisor, 0)
+  }
+
+  prove divisor * step <= microns[0]
 }
