@@ -89,6 +89,11 @@ pub spec fn repeats_for_a_row(sizes: [ShimSize], point: Int) -> Bool {
     and every thickness in point..point + sizes[0] { is_best_top(sizes, thickness, sizes[0]) }
 }
 
+// Whether the best stacks repeat from this point, and from no earlier one.
+pub spec fn is_repeat_point(sizes: [ShimSize], point: Int) -> Bool {
+  repeats_for_a_row(sizes, point) and not is_best_top(sizes, point - 1, sizes[0])
+}
+
 pub proof fn repeats_forever(sizes: [ShimSize], point: Int, thickness: Int) {
   require is_thickest_first(sizes), repeats_for_a_row(sizes, point), thickness >= point
   decreases thickness - point
@@ -120,17 +125,28 @@ pub proof fn each_row_is_one_plate(sizes: [ShimSize], point: Int, rest: Int, pla
   }
 }
 
-// A best stack has fewer thin shims than there are remainders. Otherwise two of its heights would
-// have the same remainder, and thickest plates could replace the shims between them.
 pub proof fn few_thin_shims(sizes: [ShimSize], thickness: Int) {
   require is_thickest_first(sizes)
   decreases thickness
   claim if fewest(sizes, thickness) is some(pieces) { (pieces - sizes[0]) * sizes[0] <= thickness }
 
+  if is_best_top(sizes, thickness, sizes[0]) {
+    few_thin_shims(sizes, thickness - sizes[0])
+  } else {
+    thin_stacks_are_short(sizes, thickness)
+  }
+}
+
+// A best stack has fewer thin shims than there are remainders. Otherwise two of its heights would
+// have the same remainder, and thickest plates could replace the shims between them.
+pub proof fn thin_stacks_are_short(sizes: [ShimSize], thickness: Int) {
+  require is_thickest_first(sizes), not is_best_top(sizes, thickness, sizes[0])
+  claim if fewest(sizes, thickness) is some(pieces) {
+    pieces < sizes[0] and thickness <= pieces * sizes[0]
+  }
+
   thickest = sizes[0]
-  if is_best_top(sizes, thickness, thickest) {
-    few_thin_shims(sizes, thickness - thickest)
-  } else if fewest(sizes, thickness) is not none {
+  if fewest(sizes, thickness) is not none {
     levels = heights(sizes, thickness)
     thin_all_the_way(sizes, thickness)
     prove every high in 0..levels.size {
@@ -140,6 +156,7 @@ pub proof fn few_thin_shims(sizes: [ShimSize], thickness: Int) {
     }
 
     pigeonhole_in_range(levels, level => level % thickest, 0, thickest)
+    prove levels[0] == 0
   }
 }
 

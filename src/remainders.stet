@@ -5,10 +5,11 @@
 // shim moves it to another column, and either reaches the next row too, or is a spare piece: one
 // more than the rows alone would need. So far enough down a column, the best stack is the path of
 // thinner shims that gets to that column with the fewest spare pieces, and then thickest plates.
-part proofs/round_robin
+part proofs/remainders, proofs/round_robin
 
 import ./euclid
-import ./sizes { ShimSize, max_size }
+import ./optimum { fewest, is_best_top }
+import ./sizes { ShimSize, has_no_common_divisor, is_thickest_first, max_size }
 
 // A path's cost has its spare pieces in the high half and its rows in the low half. One comparison
 // then picks the path with fewer spare pieces, and the thinner one if they tie.
@@ -17,20 +18,39 @@ const spare_piece_cost = 1 << 32
 const unreached = 1 << 62
 
 // Returns the least thickness from which every thickness has a best stack with the thickest plate
-// in it. The sizes come thickest first, and have no common divisor.
+// in it.
 pub fn repeat_point(sizes: [ShimSize]) -> Int {
+  proved require is_thickest_first(sizes), has_no_common_divisor(sizes)
+  claim optimum.is_repeat_point(sizes, result)
+  claim sizes[0] <= result <= sizes[0] * sizes[0]
+  claim never panics
+  claim terminates
+
   thickest = sizes[0]
   var costs = List.filled(thickest, unreached)
   costs[0] = 0
-  for size in sizes[1..] { allow_size(edit costs, size) }
+  proof search_starts(sizes, costs)
+  for position in 1..sizes.size {
+    invariant has_searched(sizes, position, costs)
+
+    spec before = costs
+    allow_size(edit costs, sizes[position])
+    proof search_goes_on(sizes, position, before, costs)
+  }
 
   var thickest_path = 0
   for remainder, cost in costs {
+    invariant every earlier in 0..remainder { base(sizes, earlier) <= thickest_path }
+    invariant remainder - 1 <= thickest_path < thickest * thickest
+    invariant not is_best_top(sizes, thickest_path, thickest)
+
+    proof search_finds_base(sizes, costs, remainder)
     if cost == unreached { panic("the sizes have a common divisor") }
     rows = cost % spare_piece_cost
     thickest_path = max(thickest_path, rows * thickest + remainder)
   }
 
+  proof repeats_past_bases(sizes, thickest_path + 1)
   thickest_path + 1
 }
 

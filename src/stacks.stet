@@ -6,7 +6,7 @@ import bytes { Bytes }
 import ./choices { Choices }
 import ./optimum
 import ./remainders
-import ./sizes { ShimSize, Sizes }
+import ./sizes { ShimSize, Sizes, has_no_common_divisor }
 import ./sweep { no_shim }
 
 pub type Table {
@@ -119,7 +119,15 @@ pub spec fn Table.is_genuine(self) -> Bool {
 }
 
 pub fn compile(sizes: Sizes) -> Table {
+  proved require has_no_common_divisor(sizes.in_steps)
   claim if succeeds { result.sizes == sizes and result.is_genuine() }
+
+  // Rule 6: the table ends with the block that has the earliest repeat point.
+  claim if succeeds {
+    optimum.is_repeat_point(sizes.in_steps, result.repeat_point)
+      and result.choices.size() < result.repeat_point + 64
+      and result.choices.width == sizes.in_steps.size.bit_width()
+  }
 
   repeat_point = remainders.repeat_point(sizes.in_steps)
   if repeat_point > Size.max_items() { fail TooLarge { choices: repeat_point } }
