@@ -40,6 +40,7 @@ spec fn spelled_layers(layers: [Layer]) -> [u8] {
 
 pub fn answer_line(microns: Nat, answer: Answer) -> Text {
   claim result == spelled(microns.value(), answer)
+  claim never panics except ["deep recursion"]  // big recurses, on halves of its numbers.
 
   match answer {
     :stack(layers) => stack_line(microns, layers)

@@ -129,6 +129,16 @@ pub fn compile(sizes: Sizes) -> Table {
       and result.choices.width == sizes.in_steps.size.bit_width()
   }
 
+  // Sizes are only refused if they really need over 2^48 choices, which takes a thickest plate of
+  // over 2^24 steps.
+  claim if fails TooLarge(needed) {
+    needed.choices > 1 << 48 and optimum.is_repeat_point(sizes.in_steps, needed.choices)
+  }
+
+  claim if sizes.in_steps[0] <= 1 << 24 { succeeds }
+  claim never panics
+  claim terminates
+
   repeat_point = remainders.repeat_point(sizes.in_steps)
   if repeat_point > Size.max_items() { fail TooLarge { choices: repeat_point } }
   Table { sizes, repeat_point, choices: sweep.best_choices(sizes.in_steps, repeat_point) }

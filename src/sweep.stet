@@ -52,7 +52,7 @@ pub fn best_choices(sizes: [ShimSize], repeat_point: Int) -> Choices {
     invariant start % block_size == 0
       and choices.size() == min(start, repeat_point.round_up(block_size))
 
-    // This is all that the proofs know of the repeat point, and it comes from the check below.
+    // This comes from the check below, so it holds whatever point the caller gave.
     invariant every thickness in repeat_point..start { is_best_top(sizes, thickness, thickest) }
 
     if at + block_size > window.size {
@@ -61,6 +61,7 @@ pub fn best_choices(sizes: [ShimSize], repeat_point: Int) -> Choices {
     }
 
     block = choose_block(sizes, edit window, at, start)
+    proof repeats_are_chosen(sizes, repeat_point, start, block)
     if not repeats_from(block, repeat_point - start) { panic("the repeat point is too early") }
     if start < repeat_point { choices.push(block) }
     at += block_size

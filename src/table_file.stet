@@ -14,6 +14,7 @@ pub table Unreadable | message: Str {
 
 pub fn encode(compiled: Table) -> List<u8> {
   claim decode(result) == compiled
+  claim never panics
 
   var file = copy signature.bytes
   bytes.encode_to(compiled, edit file)

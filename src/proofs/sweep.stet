@@ -36,3 +36,21 @@ proof fn counts_fit_in_a_sweep(sizes: [ShimSize], end: Int) {
     optimum.few_thin_shims(sizes, thickness)
   }
 }
+
+// If the point is right, the sweep's check of it passes.
+proof fn repeats_are_chosen(sizes: [ShimSize], point: Int, start: Int, block: Block) {
+  require is_thickest_first(sizes)
+  require every thickness in start..start + block_size {
+    is_best_choice(sizes, thickness, block[thickness - start])
+  }
+
+  claim every lane in 0..block_size {
+    if optimum.repeats_for_a_row(sizes, point) and start + lane >= point {
+      block[lane] == thickest_shim
+    }
+  } by {
+    optimum.repeats_forever(sizes, point, start + lane)
+    prove is_best_choice(sizes, start + lane, block[lane])
+    optimum.no_thicker_top(sizes, start + lane, block[lane] - 1)
+  }
+}
