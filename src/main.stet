@@ -74,6 +74,8 @@ fn compile(sizes: SizeList, out: cli.File) {
 
 // Returns whether every thickness was possible.
 fn query(file: cli.File, thicknesses: [Text]) -> Bool {
+  claim never uses files except [files.read]
+
   // Each line spells the table's answer for the thickness that was just read, and that answer is
   // right if the table is one that `compile` made.
   claim before Console.print(line) {
@@ -129,6 +131,11 @@ fn parse_thickness(word: Str) -> Nat {
 }
 
 fn load(file: cli.File) -> Table {
+  // A table only comes from a whole file, by way of the checks for damage.
+  claim if succeeds {
+    last io.read returned saved and table_file.decode(saved) == result
+  }
+
   contents = io.read(file.path()) catch e { fail stopped_by(e) }
   table_file.decode(contents) catch problem { fail unreadable(file, problem) }
 }

@@ -1,4 +1,5 @@
 // These tests run the real main on a simulated machine.
+import crc
 import server/scenarios {
   CommandResult, check_all_or_nothing, check_concurrent, read_file_bytes, run_command, write_file,
 }
@@ -112,6 +113,32 @@ test "a file that can't be used is named" with scenarios {
     expect run_command("show notes") == stopped("notes: it isn't a shim table")
     expect run_command("show torn") == stopped("torn: it's damaged, so compile it again")
     expect run_command("compile 50 --out gone/room") == stopped("gone/room: no such file or folder")
+  })
+}
+
+test "a query on a damaged table gives no answers" with scenarios {
+  with_room(() => {
+    saved = read_file_bytes("room") else panic("it was just compiled")
+    for at in 4..saved.size {
+      var file = copy saved
+      file[at] ^= 1
+      write_file("bent", file)
+      expect run_command("query bent 800") == stopped("bent: it's damaged, so compile it again")
+    }
+  })
+}
+
+test "a query stops at a forged choice that leads nowhere" with scenarios {
+  with_room(() => {
+    // In steps, 75 becomes 100. So the choice for 75 is now a shim that's too thick.
+    saved = read_file_bytes("room") else panic("it was just compiled")
+    var file = saved[..saved.size - 4].replace([20, 16, 3, 2], [20, 16, 4, 2])
+    file.put_le32(crc.crc32(0, file))
+    write_file("forged", file)
+    expect run_command("query forged 50 75 400") == CommandResult {
+      ..stopped("forged: it's damaged, so compile it again"),
+      stdout: "50: 1 piece, 1 x 50\n",
+    }
   })
 }
 

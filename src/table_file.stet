@@ -23,6 +23,11 @@ pub fn encode(compiled: Table) -> List<u8> {
 }
 
 pub fn decode(file: [u8]) -> Table {
+  // No file is accepted unless its checksum covers every byte before it.
+  claim if succeeds {
+    file.le32(file.size - 4) == crc.crc32(0, file[..file.size - 4])
+  }
+
   claim never panics
 
   if not file.starts_with(signature) { fail Unreadable.not_a_table }

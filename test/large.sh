@@ -15,6 +15,12 @@ expect_equal "$("$PROGRAM" query close.shims 645083801 645109201 645134601)" \
 645134601: 25400 pieces, 1 x 25400 + 25399 x 25399"
 [ "$(wc -c < close.shims)" -lt $((645109202 * 2 / 8 + 100)) ]
 
+# One changed byte is noticed, far from any choice that the query looks at.
+printf '\125' | dd of=close.shims bs=1 seek=100000000 conv=notrunc 2> /dev/null
+code=0
+"$PROGRAM" query close.shims 25400 > out 2>&1 || code=$?
+expect_equal "$code $(cat out)" "2 shims: close.shims: it's damaged, so compile it again"
+
 # The least such pair that has over 2^48 choices is refused with a message.
 code=0
 "$PROGRAM" compile 16777216 16777217 --out huge.shims 2> err || code=$?
