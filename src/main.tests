@@ -3,6 +3,9 @@ import crc
 import server/scenarios {
   CommandResult, check_all_or_nothing, check_concurrent, read_file_bytes, run_command, write_file,
 }
+import ./model { SmallSizes }
+
+type SmallThickness = Int where 0 <= it <= 3000
 
 // The last best stack with no 500 in it is 4 x 400 + 1 x 75, which makes 1675.
 const room_summary =
@@ -52,6 +55,55 @@ test "an impossible thickness exits with 1, after the others are answered" with 
 
         """,
     }
+  })
+}
+
+fn models_summary(sizes: [ShimSize]) -> Text {
+  var step = sizes[0]
+  while sizes.any(size => size % step != 0) { step -= 1 }
+
+  point = model.repeat_point(sizes.map(size => ShimSize(size / step)))
+  bits = match sizes.size {
+    1 => "1 bit"
+    2..=3 => "2 bits"
+    4..=7 => "3 bits"
+    else => "4 bits"
+  }
+
+  listed = sizes.map(size => "{size}").join(" ")
+  "sizes: {listed}\nstep: {step}\nrepeats from: {point * step}\nchoices: {point}, of {bits} each\n"
+}
+
+fn models_line(sizes: [ShimSize], best: [List<Size>?], microns: Size) -> Text {
+  counts = best[microns] else {
+    var below = microns, above = microns
+    while best[below] is none { below -= 1 }
+    while best[above] is none { above += 1 }
+    return "{microns}: impossible, nearest are {below} and {above}\n"
+  }
+
+  if microns == 0 { return "0: 0 pieces\n" }
+  var layers = List<Text>()
+  for i, count in counts {
+    if count > 0 { layers.push("{count} x {sizes[i]}") }
+  }
+
+  plural = if counts.sum() > 1 { "s" } else { "" }
+  "{microns}: {counts.sum()} piece{plural}, {layers.join(" + ")}\n"
+}
+
+test "the whole output matches the model's" (given: SmallSizes, asked: List<SmallThickness>)
+    with scenarios {
+  sizes = model.thickest_first(model.widened(given))
+  best = model.best_stacks(sizes, 3200)
+  scenarios.run(main, autostart: false, () => {
+    expect run_command("compile {given.map(size => "{size}").join(" ")} --out table")
+      == CommandResult { stdout: models_summary(sizes) }
+    expect run_command("query table", input: asked.map(microns => "{microns}").join("\n"))
+      == CommandResult {
+        exit_code: if asked.any(microns => best[microns] is none) { 1 } else { 0 },
+        stdout: asked.map(microns => models_line(sizes, best, microns)).join(""),
+      }
   })
 }
 

@@ -29,6 +29,19 @@ pub fn is_in_a_best_stack(fewest: [Int?], thickness: Size, size: Int) -> Bool {
   size <= thickness and fewest[thickness - size] is some(below) and fewest[thickness] == below + 1
 }
 
+// The thickness just past the last one that has no thickest plate in any best stack. The sizes come
+// thickest first, and have no common divisor.
+pub fn repeat_point(sizes: [ShimSize]) -> Int {
+  thickest = sizes[0]
+  fewest = fewest_pieces(sizes, thickest * (thickest + 2))
+  var last = 0
+  for thickness in 0..fewest.size {
+    if not is_in_a_best_stack(fewest, thickness, thickest) { last = thickness }
+  }
+
+  last + 1
+}
+
 // Returns the best stack for each thickness below `end`, as a count of each size, or none where
 // it's impossible. The sizes come thickest first. It compares whole stacks, and not just their top
 // shims.

@@ -14,12 +14,14 @@ test "two sizes that are a step apart repeat late" {
 
 test "the point is just past the last best stack with no thickest plate" (microns: SmallSizes) {
   sizes = Sizes(model.widened(microns)).in_steps
-  thickest = sizes[0]
-  fewest = model.fewest_pieces(sizes, thickest * (thickest + 2))
-  var last = 0
-  for thickness in 0..fewest.size {
-    if not model.is_in_a_best_stack(fewest, thickness, thickest) { last = thickness }
-  }
+  expect repeat_point(sizes) == model.repeat_point(sizes)
+}
 
-  expect repeat_point(sizes) == last + 1
+// Each thinner size shares a factor with 420, so the round robin has several cycles to go round.
+test "many sizes, none of which reaches every remainder by itself" {
+  factors: List<Int> = each([2, 3], [14, 15], [60, 70, 84, 105])
+  all_sizes = List.filled_by(420, i => ShimSize(420 - i))
+  multiples = all_sizes.filter(size => factors.any(factor => size % factor == 0))
+  sizes = multiples.first_items(30)
+  expect repeat_point(sizes) == model.repeat_point(sizes)
 }
