@@ -8,6 +8,8 @@ fn sparse(entries: [(u8, u32)], width: Width) -> List<u32> {
 }
 
 fn packed(plain: [u32], width: Width) -> Choices {
+  require plain.all(choice => Int(choice) < 1 << width)
+
   var choices = Choices(width, plain.size), block = [u32(0); block_size]
   for chunk in plain.chunks(block_size) {
     block.copy_from(chunk)
