@@ -39,6 +39,10 @@ seq 100000 | expect_exit 101 query_to_full_disk
 expect_text out '2000: 4 pieces, 4 x 500'
 [ "$(tail -n 1 out)" = 'exit code 1' ]
 
+# Input that can't be read isn't taken for an empty list.
+expect_exit 2 "$PROGRAM" query room.shims < .
+expect_text err 'standard input'
+
 expect_exit 2 "$PROGRAM" show missing
 expect_text err 'no such file or folder'
 
