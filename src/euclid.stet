@@ -40,20 +40,7 @@ proof fn count_is_right(size: Int, modulus: Int, divisor: Int, found: Bezout, re
     (remainder / found.divisor * found.x).floor_mod(modulus / divisor) * size % modulus == remainder
   }
 
-  lap = modulus / divisor
-  prove lap > 0
-  if 0 <= remainder < modulus and remainder % divisor == 0 {
-    times = remainder / found.divisor
-    prove remainder % found.divisor == 0
-    prove remainder == times * found.x * size + times * found.y * modulus
-    laps = (times * found.x).floor_div(lap)
-    count = (times * found.x).floor_mod(lap)
-    prove count == times * found.x - laps * lap
-    prove lap * size == size / divisor * modulus
-    rows = 0 - times * found.y - laps * (size / divisor)
-    prove count * size == rows * modulus + remainder
-    division_is_unique(count * size, modulus, rows, remainder)
-  }
+  if 0 <= remainder < modulus and remainder % divisor == 0 { prove remainder % found.divisor == 0 }
 }
 
 // A thickness that can be made, and that leaves this remainder of the thickest plate.
@@ -109,8 +96,4 @@ proof fn rest_is_a_multiple(wanted: Int, made: Int, modulus: Int, divisor: Int) 
   require wanted >= 0, made >= 0, modulus > 0, divisor > 0
   require modulus % divisor == 0, made % divisor == wanted % divisor
   claim (wanted - made).floor_mod(modulus) % divisor == 0
-
-  multiple =
-    wanted / divisor - made / divisor - (wanted - made).floor_div(modulus) * (modulus / divisor)
-  division_is_unique((wanted - made).floor_mod(modulus), divisor, multiple, 0)
 }

@@ -156,7 +156,6 @@ pub proof fn thin_stacks_are_short(sizes: [ShimSize], thickness: Int) {
     }
 
     pigeonhole_in_range(levels, level => level % thickest, 0, thickest)
-    prove levels[0] == 0
   }
 }
 

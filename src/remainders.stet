@@ -40,8 +40,8 @@ pub fn repeat_point(sizes: [ShimSize]) -> Int {
 
   var thickest_path = 0
   for remainder, cost in costs {
+    // A column repeats from just past its base, so they all do from just past the thickest base.
     invariant every earlier in 0..remainder { base(sizes, earlier) <= thickest_path }
-    invariant remainder - 1 <= thickest_path < thickest * thickest
     invariant not is_best_top(sizes, thickest_path, thickest)
 
     proof search_finds_base(sizes, costs, remainder)
@@ -67,7 +67,6 @@ fn allow_size(edit costs: [Int], size: ShimSize) {
   cycles = size.gcd(costs.size)
   lap = costs.size / cycles
   for start in 0..cycles {
-    invariant is_lowered(costs, old costs, size)
     invariant every passed in 0..costs.size {
       if passed % cycles < start { is_settled_at(costs, size, passed) }
     }

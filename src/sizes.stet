@@ -51,12 +51,10 @@ pub fn Sizes.new(microns: [ShimSize]) -> Sizes {
 
   step = common_divisor(microns)
   scaled = microns.map(size => ShimSize(size / step))
-  prove every i in 0..microns.size { scaled[i] * step == microns[i] }
   spec unsorted = scaled
   var in_steps = scaled.sorted()
   in_steps.dedup()
   in_steps.reverse()
-  prove every size in unsorted { in_steps.has(size) }
   prove every size in in_steps { unsorted.has(size) }
   prove every divisor in 2..=max_size { not divides_all(divisor, in_steps) } by {
     if divides_all(divisor, in_steps) { larger_step(microns, unsorted, step, divisor) }
@@ -75,30 +73,15 @@ fn common_divisor(sizes: [ShimSize]) -> ShimSize {
   }
 
   var divisor = sizes[0]
-  for i, size in sizes {
-    invariant every earlier in sizes[..i] { earlier % divisor == 0 }
-    invariant every other in 1..=max_size {
-      if divides_all(other, sizes) { divisor % other == 0 }
-    }
-
-    smaller = divisor.gcd(size)
-    prove every earlier in sizes[..i] { earlier % smaller == 0 }
-    divisor = smaller
-  }
-
+  for size in sizes { divisor = divisor.gcd(size) }
   divisor
 }
 
+// A common divisor of the sizes in steps would have made a larger step.
 proof fn larger_step(microns: [ShimSize], scaled: [ShimSize], step: Int, divisor: Int) {
   require microns.size == scaled.size > 0, step > 0, divisor > 1, divides_all(divisor, scaled)
   require every i in 0..microns.size { scaled[i] * step == microns[i] }
   claim divides_all(divisor * step, microns)
     and divisor * step <= max_size
     and step % (divisor * step) != 0
-
-  prove every i in 0..microns.size { microns[i] % (divisor * step) == 0 } by {
-    division_is_unique(microns[i], divisor * step, scaled[i] / divisor, 0)
-  }
-
-  prove divisor * step <= microns[0]
 }

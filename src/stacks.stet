@@ -238,7 +238,10 @@ fn Table.take_run(self, position: Size, edit left: Size) -> Size {
   size = @sizes.in_steps[position]
   var count: Size = 0
   while @choices.at(left) == position + 1 {
+    // The shims that have come off and what's left still make the same thickness.
     invariant left == old left - count * size
+
+    // They also still make the same stack.
     invariant if @is_genuine() {
       @preferred(old left) == @run(position, count) + @preferred(left)
     }

@@ -48,6 +48,7 @@ pub fn best_choices(sizes: [ShimSize], repeat_point: Int) -> Choices {
   var at: Size = thickest
   proof counts_fit_in_a_sweep(sizes, repeat_point + thickest + block_size)
   for start in 0..repeat_point + thickest by block_size {
+    // A slide keeps every count that a later choice can look back to.
     invariant thickest <= at <= window.size and holds_counts(sizes, window, at, start)
     invariant start % block_size == 0
       and choices.size() == min(start, repeat_point.round_up(block_size))
@@ -91,6 +92,7 @@ simd fn choose_block(sizes: [ShimSize], edit window: [Pieces], at: Size, start: 
     under = window[at - sizes[tried]..at - sizes[tried] + block_size]
     choice = u32(tried + 1)
     for lane in 0..block_size {
+      // The lanes before this one have tried the size, and the others haven't yet.
       invariant every done in 0..lane {
         leads(sizes, start + done, tried + 1, best[done], block[done])
       }

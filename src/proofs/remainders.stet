@@ -62,13 +62,10 @@ proof fn base_is_cheapest(sizes: [ShimSize], thickness: Int) {
   } else {
     halves_fit(sizes, thickness)
     no_later_thin_row(sizes, thickness % thickest, thickest - 1, thickness / thickest)
-    prove thickness <= found
     if thickness < found {
       plates = found / thickest - thickness / thickest
-      prove found == thickness + plates * thickest and plates > 0
       optimum.adding_shims(sizes, thickness, 0, plates - 1)
       optimum.adding_a_shim(sizes, found - thickest, 0)
-      halves_fit(sizes, found)
     }
   }
 }
@@ -146,7 +143,6 @@ proof fn search_goes_on(sizes: [ShimSize], position: Int, before: [Int], costs: 
   }
 
   prove is_settled(floor.costs, size) and is_within(floor.costs, before)
-  prove is_within(floor.costs, costs)
   prove every thickness in 0..sizes[0] * sizes[0] {
     if needs_only(sizes, position + 1, thickness) {
       costs[thickness % sizes[0]] <= path_cost(sizes, thickness)
@@ -165,7 +161,6 @@ proof fn bases_are_settled(sizes: [ShimSize], position: Int, remainder: Int) {
 
   under = base(sizes, remainder)
   optimum.adding_a_shim(sizes, under, position)
-  adding_moves_along(sizes[position], sizes[0], under)
   base_is_cheapest(sizes, under + sizes[position])
 }
 
@@ -195,9 +190,6 @@ proof fn path_was_tried(
 
     path_was_tried(sizes, position, before, costs, thickness - size)
     adding_moves_along(size, sizes[0], thickness - size)
-    prove is_settled_at(costs, size, (thickness - size) % sizes[0])
-  } else {
-    prove needs_only(sizes, position, thickness)
   }
 }
 
@@ -205,10 +197,6 @@ proof fn search_finds_base(sizes: [ShimSize], costs: [Int], remainder: Int) {
   require has_searched(sizes, sizes.size, costs), 0 <= remainder < costs.size
   claim 0 <= costs[remainder] < unreached
   claim costs[remainder] % spare_piece_cost * sizes[0] + remainder == base(sizes, remainder)
-
-  prove base_cost(sizes, remainder) <= costs[remainder]
-  prove needs_only(sizes, sizes.size, base(sizes, remainder))
-  prove costs[remainder] == base_cost(sizes, remainder)
 }
 
 proof fn repeats_past_bases(sizes: [ShimSize], point: Int) {
@@ -222,7 +210,6 @@ proof fn repeats_past_bases(sizes: [ShimSize], point: Int) {
     prove base_cost(sizes, thickness % thickest) >= 0
     found = base(sizes, thickness % thickest)
     plates = thickness / thickest - found / thickest
-    prove thickness == found + plates * thickest and plates > 0
     optimum.adding_shims(sizes, found, 0, plates)
     base_is_cheapest(sizes, thickness)
   }

@@ -51,14 +51,6 @@ proof fn lowering_one(costs: [Int], before: [Int], first: [Int], size: Int, from
       is_settled_at(costs, size, other)
     }
   }
-
-  prove every floor: Costs {
-    if is_settled(floor.costs, size) and is_within(floor.costs, before) {
-      is_within(floor.costs, costs)
-    }
-  } by {
-    prove is_settled_at(floor.costs, size, from)
-  }
 }
 
 // The remainder that some shims lead to from `start`.
@@ -84,8 +76,6 @@ proof fn walking_on(size: Int, columns: Int, start: Int, added: Int) {
   require 0 < size < columns, start >= 0, added >= 0
   claim walked(size, columns, start, added + 1)
     == next_remainder(size, columns, walked(size, columns, start, added))
-
-  adding_moves_along(size, columns, start + added * size)
 }
 
 proof fn adding_moves_along(size: Int, columns: Int, thickness: Int) {
@@ -94,13 +84,6 @@ proof fn adding_moves_along(size: Int, columns: Int, thickness: Int) {
   spec rows = thickness / columns + Int(thickness % columns + size >= columns)
   claim (thickness + size) % columns == next_remainder(size, columns, thickness % columns)
   claim (thickness + size) / columns == rows
-
-  division_is_unique(
-    thickness + size,
-    columns,
-    rows,
-    next_remainder(size, columns, thickness % columns),
-  )
 }
 
 // A lap passes every remainder of its cycle, and ends where it began.
@@ -123,8 +106,5 @@ proof fn cycle_is_whole(size: ShimSize, columns: ShimSize, start: Int) {
     division_is_unique(start + count * size, columns, count * size / columns, remainder)
   }
 
-  prove cycles <= columns
-  prove lap * size == size / cycles * columns
-  division_is_unique(start + lap * size, columns, size / cycles, start)
   division_is_unique(start + 2 * lap * size, columns, 2 * (size / cycles), start)
 }

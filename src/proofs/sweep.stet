@@ -50,7 +50,6 @@ proof fn repeats_are_chosen(sizes: [ShimSize], point: Int, start: Int, block: Bl
     }
   } by {
     optimum.repeats_forever(sizes, point, start + lane)
-    prove is_best_choice(sizes, start + lane, block[lane])
     optimum.no_thicker_top(sizes, start + lane, block[lane] - 1)
   }
 }

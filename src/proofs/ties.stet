@@ -41,10 +41,6 @@ proof fn choice_is_preferred(compiled: Table, steps: Int, position: Int, count: 
 
   if compiled.is_genuine() {
     optimum.no_thicker_top(compiled.sizes.in_steps, steps, position)
-    prove compiled.preferred(steps)
-      == [compiled.shim(position)] + compiled.preferred(steps - compiled.sizes.in_steps[position])
-    prove compiled.run(position, count + 1)
-      == compiled.run(position, count) + [compiled.shim(position)]
   }
 }
 
@@ -78,15 +74,11 @@ proof fn no_tie_starts_thicker(sizes: Sizes, shims: [Int]) {
       and sizes.in_steps.find_where(size => size * sizes.step == shims[0]) is some(position) {
     in_steps = sizes.in_steps
     steps = steps_in(sizes, shims)
-    prove steps == steps_in(sizes, shims[1..]) + in_steps[position]
     no_pile_beats_fewest(sizes, shims[1..])
     optimum.adding_a_shim(in_steps, steps_in(sizes, shims[1..]), position)
-    prove optimum.is_best_top(in_steps, steps, in_steps[position])
     no_tie_starts_thicker(sizes, shims[1..])
     if in_steps.find_where(size => optimum.is_best_top(in_steps, steps, size)) is some(first) {
       prove every later in first + 1..in_steps.size { in_steps[later] < in_steps[first] }
-      prove first <= position
-      prove preferred(sizes, steps)[1..] == preferred(sizes, steps - in_steps[first])
     }
   }
 }
