@@ -31,7 +31,12 @@ pub fn Choices.new(width: Width, capacity: Size) -> Choices {
   Choices { width, planes }
 }
 
-pub fn Choices.size(self) -> Int { @block_count() * block_size }
+pub fn Choices.size(self) -> Int {
+  // Every bit that's stored belongs to a choice.
+  claim result * @width == @planes.size * 64
+
+  @block_count() * block_size
+}
 
 pub simd fn Choices.push(edit self, block: Block) {
   proved require every choice in block { Int(choice) < 1 << @width }

@@ -57,9 +57,13 @@ fn finish_with_impossible() -> u8 {
 }
 
 fn compile(sizes: SizeList, out: cli.File) {
-  // What's saved reads back as a genuine table, for exactly the sizes that were given.
+  // What's saved reads back as the table that was compiled, for exactly the sizes that were given.
   claim before io.save(_, contents, _) {
-    table_file.decode(contents) returns saved and saved.is_genuine() and saved.sizes.are(sizes)
+    table_file.decode(contents) returns saved
+      and saved.is_genuine()
+      and saved.sizes.are(sizes)
+      and last stacks.compile returned made
+      and made == saved
   }
 
   claim if succeeds { io.save returned _ }
@@ -98,6 +102,14 @@ fn query(file: cli.File, thicknesses: [Text]) -> Bool {
   }
 
   claim if succeeds { result == not Table.answer returned :impossible(_) }
+
+  // Given operands, it only stops for a file or a word that can't be used.
+  claim if fails and thicknesses.size > 0 {
+    io.read failed _
+      or table_file.decode failed _
+      or parse_thickness failed _
+      or Table.answer failed _
+  }
 
   compiled = load(file)
   var all_possible = true
