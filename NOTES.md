@@ -14,8 +14,8 @@
 7. A saved table gives the answers that it was compiled with. If the file has been damaged, I'm told so.
 
 ## Other rules
-- Of two stacks with equally few pieces, the answer is the one with more of the thicker shims.
+- Of two stacks with equally few pieces, the answer is the one with more of the thickest size in which they differ.
 - 0 is a possible thickness, made of no shims. So it's the lower neighbor of anything thinner than the thinnest shim.
 - The order of the sizes doesn't matter, and nor does naming one twice.
-- A thickness is plain digits, with no sign, comma or unit. A query stops at the first word that isn't one, after answering those before it.
+- A thickness is plain digits, with no sign, comma or unit. A query stops at the first word that isn't one, after answering those before it. But an unknown option, such as `-x`, is refused before any answer.
 - `compile` replaces the file at `--out`. If it's interrupted, the file is the old one or the new one.

@@ -34,18 +34,35 @@ Build it with `stet build -o tmp/shims`. Then:
 Sixteen inch sizes from 25 to 25,400 make a table of 17 KB, which answers two million queries a second. Thick sizes that nearly match are the worst case: 25,399 and 25,400 take about a second to compile, and 161 MB. Compiling or reading a table needs twice its size in memory, and compiling also needs 8 bytes for each step of the thickest plate.
 
 ## What's proved
-For any table that `compile` makes, and any thickness (see `is_right` in src/stacks.stet):
+For any sizes (see `compile` in src/stacks.stet):
+- Compiling ends, and can't panic. Sizes are refused only if they need over 2^48 choices, which can't happen unless the thickest is over 16,777,216 steps.
+- The best stacks repeat from the table's repeat point, and from no earlier one. The table ends there, rounded up to a block of 64 choices, and a choice takes only the bits that it takes to count the sizes.
+- The bytes that the command saves read back as the same table, for just the sizes that were given.
+
+For any such table, and any thickness (see `is_right` in src/stacks.stet):
 - There's an answer.
 - A stack uses only the given sizes and adds up exactly, and no combination of them does so with fewer pieces.
+- Of the stacks with that few pieces, it has the most of the thickest size, then the most of the next, and so on. Its layers come thickest first, with none empty and no size named twice.
 - A thickness is called impossible only if no combination makes it. Both of its neighbors can be made, and nothing between them can.
-- The table's bytes read back as the same table.
 
-For any file at all, even one that was forged with a good checksum, reading it and looking up a thickness can't panic, the lookup ends, and a stack adds up exactly from the file's sizes. But a forged file may give a longer stack, or wrongly say "impossible". The proofs assume that there's enough memory and stack.
+For the query command (see `query` in src/main.stet, and `spelled` in src/report.stet):
+- A word is taken as a thickness just when it's plain digits, however many, and it's read exactly.
+- Each thickness gets one line before the next is taken. Operands are taken in order, and a query that finishes has left none out. A query with operands is refused only if the file or a word can't be used.
+- The line has that thickness and its answer: the true count of pieces and every layer, or else both neighbors.
+- A query that finishes knows whether any thickness was impossible. Turning that into an exit code is only tested.
+
+A file is refused unless its checksum matches. Even if it was forged with a good checksum, reading it and looking up a thickness can't panic, the lookup ends, and a stack adds up exactly from the file's sizes. But a forged file may give a longer stack, or wrongly say "impossible".
+
+The proofs assume that there's enough memory and stack, and rely on the claims of Stet's own libraries, such as the one for big numbers.
 
 ## What's checked or tested
-The shortest-path search isn't proved. Each compile checks that the stacks do repeat for one thickest plate past the point that it found, and panics if they don't. It's proved that they then repeat forever.
+Each compile also checks that the stacks repeat for one thickest plate past the repeat point. It's proved that this check passes.
+
+A claim can itself be wrong, so the tests compare the repeat point, the answers and the whole output with a slow model (src/model.tests), on generated sizes. They compare the answers for every set of sizes up to 10 too.
 
 These are only tested:
-- That compiling succeeds, that the repeat point is the earliest one, and how ties are broken, all against a slow model on generated sizes.
-- That a damaged file is noticed, and that a crash or a second command during a save leaves a whole table.
-- Reading the command line and standard input, and printing the answers.
+- That damage changes the checksum. It's a CRC-32, so about one in four billion random changes would pass.
+- That the files read and written are the ones that were named, and that a crash or a second command during a save leaves a whole table.
+- Reading the command line, and splitting standard input into words.
+- That the same sizes in another order, or with repeats, give the very same file.
+- The summary that `compile` and `show` print, the messages, and the exit codes, including the one for lost output.
