@@ -22,6 +22,10 @@ expect_exit 0 "$PROGRAM" compile 50 75 400 500 --out room.shims
 expect_exit 0 "$PROGRAM" show room.shims
 expect_text out 'repeats from: 1700'
 
+# A table can be piped straight into a query.
+"$PROGRAM" compile 50 75 --out /dev/stdout | expect_exit 0 "$PROGRAM" query /dev/stdin 125
+expect_text out '125: 2 pieces, 1 x 75 + 1 x 50'
+
 expect_exit 0 "$PROGRAM" query room.shims 800
 expect_text out '800: 2 pieces, 2 x 400'
 
