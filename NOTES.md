@@ -19,3 +19,4 @@
 - The order of the sizes doesn't matter, and nor does naming one twice.
 - A thickness is plain digits, with no sign, comma or unit. A query stops at the first word that isn't one, after answering those before it. But an unknown option, such as `-x`, is refused before any answer.
 - `compile` replaces the file at `--out`. If it's interrupted, the file is the old one or the new one.
+- If `--out` leads to standard output, as `/dev/stdout` does, the table is all that's written there, with no summary.

@@ -72,8 +72,10 @@ fn compile(sizes: SizeList, out: cli.File) {
     fail Stopped { message: "these sizes need {e.choices} choices, which won't fit in memory" }
   }
 
+  // If the table goes to standard output, a summary there would become part of it.
+  is_standard_output = io.is_same_file(out.path(), "/dev/stdout") catch e { fail stopped_by(e) }
   io.save(out.path(), table_file.encode(compiled)) catch e { fail stopped_by(e) }
-  Console.print(report.summary(compiled))
+  if not is_standard_output { Console.print(report.summary(compiled)) }
 }
 
 // Returns whether every thickness was possible.
