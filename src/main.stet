@@ -31,6 +31,11 @@ const exit_stopped = 2
 const exit_output_lost = 101
 
 fn main() -> u8 {
+  // However the command ends, each line that it printed was written, or the exit code says not.
+  claim after Console.print(_) returned _ {
+    Stdout.flush returned :done or result == exit_output_lost
+  }
+
   command = cli.read<Command>("shims") catch e { return cli.report(e) }
   run(command) catch e {
     io.report(exit_stopped, "shims: {system.unquoted_line(e.message)}")
