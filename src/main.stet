@@ -37,28 +37,25 @@ fn main() -> u8 {
   }
 
   command = cli.read<Command>("shims") catch e { return cli.report(e) }
-  run(command) catch e {
+  exit_code = run(command) catch e {
     io.report(exit_stopped, "shims: {system.unquoted_line(e.message)}")
+  }
+
+  // The runtime only reports lost output when main returns 0.
+  match Stdout.flush() {
+    :done => exit_code
+    :failed(_) => io.report(exit_output_lost, "shims: the output couldn't be written")
   }
 }
 
 fn run(command: Command) -> u8 {
   match command {
     :compile(sizes, options) => compile(sizes, options.out)
-    :query(file, thicknesses) => if not query(file, thicknesses) { return finish_with_impossible() }
+    :query(file, thicknesses) => if not query(file, thicknesses) { return exit_impossible }
     :show(file) => Console.print(report.summary(load(file)))
   }
 
   0
-}
-
-// The runtime only reports lost output when main returns 0. But a caller takes `exit_impossible` to
-// mean that every answer was printed too.
-fn finish_with_impossible() -> u8 {
-  match Stdout.flush() {
-    :done => exit_impossible
-    :failed(_) => io.report(exit_output_lost, "shims: the answers couldn't be written")
-  }
 }
 
 fn compile(sizes: SizeList, out: cli.File) {

@@ -36,13 +36,13 @@ expect_text out '810: impossible, nearest are 800 and 825'
 query_to_full_disk() { "$PROGRAM" query room.shims "$@" > /dev/full; }
 expect_exit 101 query_to_full_disk 800
 expect_exit 101 query_to_full_disk 800 810
-expect_text err "the answers couldn't be written"
+expect_text err "the output couldn't be written"
 seq 100000 | expect_exit 101 query_to_full_disk
 
 # A word that stops the query doesn't hide that the answers before it were lost.
 expect_exit 101 query_to_full_disk 800 thin
 expect_text err "\"thin\" isn't a whole number of microns"
-expect_text err "couldn't be written"
+expect_text err "the output couldn't be written"
 
 { "$PROGRAM" query room.shims $(seq 2000) || echo "exit code $?"; } | { sleep 1; tail -n 2; } > out
 expect_text out '2000: 4 pieces, 4 x 500'
