@@ -36,6 +36,8 @@ fn main() -> u8 {
     Stdout.flush returned :done or result == exit_output_lost
   }
 
+  claim never panics except ["deep recursion"]  // big recurses, on halves of its numbers.
+
   command = cli.read<Command>("shims") catch e { return cli.report(e) }
   exit_code = run(command) catch e {
     io.report(exit_stopped, "shims: {system.unquoted_line(e.message)}")
@@ -69,6 +71,11 @@ fn compile(sizes: SizeList, out: cli.File) {
   }
 
   claim if succeeds { io.save returned _ }
+
+  // It only stops for sizes that need too many choices, or a file that can't be saved.
+  claim if fails {
+    stacks.compile failed _ or io.is_same_file failed _ or io.save failed _
+  }
 
   compiled = stacks.compile(Sizes(sizes)) catch e {
     fail Stopped { message: "these sizes need {e.choices} choices, which won't fit in memory" }
