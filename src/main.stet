@@ -31,10 +31,15 @@ const exit_stopped = 2
 const exit_output_lost = 101
 
 fn main() -> u8 {
-  // However the command ends, each line that it printed was written, or the exit code says not.
-  claim after Console.print(_) returned _ {
-    Stdout.flush returned :done or result == exit_output_lost
+  // The exit codes are README.md's, and not the constants, so that a wrong constant is caught.
+  claim if result == 0 {
+    run never failed _ and Table.answer never returned :impossible(_)
   }
+
+  claim if result == 1 { run returned _ and Table.answer returned :impossible(_) }
+
+  // However the command ends, each line that it printed was written, or the exit code says not.
+  claim after Console.print(_) returned _ { Stdout.flush returned :done or result == 101 }
 
   claim never panics except ["deep recursion"]  // big recurses, on halves of its numbers.
 
