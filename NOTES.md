@@ -2,7 +2,10 @@
 
 ## Open questions
 - Does a toolroom ever run out of a size? SPEC.md gives no quantities, so a stack may use any number of each.
-- SPEC.md calls the table small, but two thick sizes that are a micron apart only repeat after about their product: 25,399 and 25,400 take 161 MB. Such sizes are compiled all the same, for as long as memory lasts.
+- SPEC.md calls the table small, but two thick sizes that are a micron apart only repeat after about their product: 25,399 and 25,400 take 161 MB. Such sizes are compiled all the same, for as long as memory lasts: 139,999 and 140,000 take 4.9 GB, and twice that in memory. Should there be a limit, with a plain refusal?
+- Could a table come from someone who isn't trusted? One that's edited and given a new checksum is believed, and can offer a thickness that can't be made. Catching that would mean compiling it again for each query command.
+- Should `compile` refuse to replace a file that isn't a table? Today, `--out sizes.txt` overwrites the list of sizes without a word.
+- Should a query stop as soon as its output is lost? Today it says so when it ends, so one whose input stays open carries on unaware of a full disk.
 
 ## Rules that must always hold
 1. A stack adds up exactly to the thickness that I asked for, and uses only my sizes.

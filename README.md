@@ -21,9 +21,10 @@ Build it with `stet build -o tmp/shims`. Then:
 |-|-|
 | 0 | Done, and every thickness was possible |
 | 1 | At least one thickness was impossible |
-| 2 | A number or a file couldn't be used |
-| 101 | The output couldn't be written |
-| 102 | The table didn't fit in this machine's memory |
+| 2 | A number or a file couldn't be used, or the sizes need over 2^48 choices |
+| 101 | The output couldn't be written, whatever else went wrong |
+| 102 | The system refused the memory for the table |
+| 141 | The output's reader closed the pipe, as `head` does |
 
 ## How it works
 - Every stack is a multiple of the *step*, the sizes' greatest common divisor, so the table counts in steps (src/sizes.stet).
@@ -34,8 +35,8 @@ Build it with `stet build -o tmp/shims`. Then:
 Sixteen inch sizes from 25 to 25,400 make a table of 17 KB, which answers two million queries a second. Thick sizes that nearly match are the worst case: 25,399 and 25,400 take about a second to compile, and 161 MB. Compiling or reading a table needs twice its size in memory, and compiling also needs 8 bytes for each step of the thickest plate.
 
 ## What's proved
-For any sizes (see `compile` in src/stacks.stet):
-- Compiling ends, and can't panic. Sizes are refused only if they need over 2^48 choices, which can't happen unless the thickest is over 16,777,216 steps.
+For any sizes (see `compile` in src/stacks.stet and src/main.stet):
+- Compiling ends. Sizes are refused only if they need over 2^48 choices, which can't happen unless the thickest is over 16,777,216 steps.
 - The best stacks repeat from the table's repeat point, and from no earlier one. The table ends there, rounded up to a block of 64 choices, and a choice takes only the bits that it takes to count the sizes.
 - The bytes that the command saves read back as the same table, for just the sizes that were given.
 
@@ -49,9 +50,13 @@ For the query command (see `query` in src/main.stet, and `spelled` in src/report
 - A word is taken as a thickness just when it's plain digits, however many, and it's read exactly.
 - Each thickness gets one line before the next is taken. Operands are taken in order, and a query that finishes has left none out. A query with operands is refused only if the file or a word can't be used.
 - The line has that thickness and its answer: the true count of pieces and every layer, or else both neighbors.
-- A query that finishes knows whether any thickness was impossible. Turning that into an exit code is only tested.
 
-A file is refused unless its checksum matches. Even if it was forged with a good checksum, reading it and looking up a thickness can't panic, the lookup ends, and a stack adds up exactly from the file's sizes. But a forged file may give a longer stack, or wrongly say "impossible".
+For every command (see `main` in src/main.stet):
+- It can't panic.
+- It exits with 0 only if it finished and no thickness was impossible, and with 1 only if it finished and one was.
+- If an answer or a summary couldn't be written, it exits with 101.
+
+A file is refused unless its checksum matches. Even if it was forged with a good checksum, a lookup ends, and a stack adds up exactly from the file's sizes. But a forged file may give a longer stack, wrongly say "impossible", or offer a neighbor that can't be made.
 
 The proofs assume that there's enough memory and stack, and rely on the claims of Stet's own libraries, such as the one for big numbers.
 
@@ -62,7 +67,7 @@ A claim can itself be wrong, so the tests compare the repeat point, the answers 
 
 These are only tested:
 - That damage changes the checksum. It's a CRC-32, so about one in four billion random changes would pass.
-- That the files read and written are the ones that were named, and that a crash or a second command during a save leaves a whole table.
-- Reading the command line, and splitting standard input into words.
+- That the files read and written are the ones that were named, that `--out` gets nothing but the table, and that a crash or a second command during a save leaves a whole table.
+- Reading the command line, and that every word of standard input is taken, in order.
 - That the same sizes in another order, or with repeats, give the very same file.
-- The summary that `compile` and `show` print, the messages, and the exit codes, including the one for lost output.
+- The summary that `compile` and `show` print, the messages, and that a refusal exits with 2.
