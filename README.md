@@ -54,7 +54,7 @@ For the query command (see `query` in src/main.stet, and `spelled` in src/report
 For every command (see `main` in src/main.stet):
 - It can't panic.
 - It exits with 0 only if it finished and no thickness was impossible, and with 1 only if it finished and one was.
-- If an answer or a summary couldn't be written, it exits with 101.
+- If an answer or a summary couldn't be written, it exits with 101, unless a closed pipe has already ended it.
 
 A file is refused unless its checksum matches. Even if it was forged with a good checksum, a lookup ends, and a stack adds up exactly from the file's sizes. But a forged file may give a longer stack, wrongly say "impossible", or offer a neighbor that can't be made.
 
