@@ -1,7 +1,7 @@
 # Notes
 
 ## Open questions
-- SPEC.md calls the table small, but two thick sizes that are a micron apart only repeat after about their product: 25,399 and 25,400 take 161 MB. Such sizes are compiled all the same, for as long as memory lasts: 139,999 and 140,000 take 4.9 GB, and twice that in memory. Should there be a limit, with a plain refusal?
+None.
 
 ## Rules that must always hold
 1. A stack adds up exactly to the thickness that I asked for, and uses only my sizes.
@@ -11,12 +11,16 @@
 5. Every thickness gets an answer, however large it is.
 6. The table stops at the point where the best stacks start to repeat, and takes a few bits for each choice.
 7. A saved table gives the answers that it was compiled with. If the file has been damaged, I'm told so.
+8. Valid sizes are refused as too large exactly when they break one of README.md's two limits, and the number that I'm told is true.
+9. A refusal of my sizes never touches the table that I already have.
 
 ## Other rules
 - A table has no quantities, so a stack may use any number of each size.
 - Of two stacks with equally few pieces, the answer is the one with more of the thickest size in which they differ.
 - 0 is a possible thickness, made of no shims. So it's the lower neighbor of anything thinner than the thinnest shim.
 - The order of the sizes doesn't matter, and nor does naming one twice.
+- Sizes that break both limits get only the message about the thickest size.
+- A refusal of sizes writes nothing to standard output. Refusing a pair takes under 200 MB of memory.
 - A thickness is plain digits, with no sign, comma or unit. A query stops at the first word that isn't one, after answering those before it. But an unknown option, such as `-x`, is refused before any answer.
 - A query reports lost output when it ends, and doesn't stop early for it.
 - A table comes from someone I trust, so it has to show damage, but not forgery.

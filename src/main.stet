@@ -3,9 +3,11 @@ import big { Nat }
 import cli
 import io
 import system
+import ./remainders
 import ./report
 import ./sizes { ShimSize, Sizes }
 import ./stacks { Table }
+import ./sweep
 import ./table_file { Unreadable }
 
 // Finds the stack with the fewest shims for any thickness. All numbers are whole microns.
@@ -29,6 +31,13 @@ type Stopped { message: Text }
 const exit_impossible = 1
 const exit_stopped = 2
 const exit_output_lost = 101
+
+// The search's memory grows with the thickest size, and the sweep's with the choices too. So neither
+// is begun beyond README.md's limits.
+claim before remainders.repeat_point(in_steps) { in_steps[0] <= 10_000_000 }
+claim before sweep.best_choices(in_steps, choices) {
+  in_steps[0] <= 10_000_000 and choices <= 1_000_000_000
+}
 
 fn main() -> u8 {
   // The exit codes are README.md's, and not the constants, so that a wrong constant is caught.

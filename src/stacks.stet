@@ -129,6 +129,13 @@ pub fn compile(sizes: Sizes) -> Table {
       and result.choices.width == sizes.in_steps.size.bit_width()
   }
 
+  // Rule 8: sizes are refused exactly when they break a limit. The limits are README.md's.
+  claim every point: Int {
+    if optimum.is_repeat_point(sizes.in_steps, point) {
+      fails == (sizes.in_steps[0] > 10_000_000 or point > 1_000_000_000)
+    }
+  }
+
   // Sizes are only refused if they really need over 2^48 choices, which takes a thickest plate of
   // over 2^24 steps.
   claim if fails TooLarge(needed) {
