@@ -21,10 +21,22 @@ Build it with `stet build -o tmp/shims`. Then:
 |-|-|
 | 0 | Done, and every thickness was possible |
 | 1 | At least one thickness was impossible |
-| 2 | A number or a file couldn't be used, or the sizes need over 2^48 choices |
+| 2 | A number or a file couldn't be used, or the sizes break a limit |
 | 101 | The output couldn't be written, whatever else went wrong |
 | 102 | The system refused the memory for the table |
 | 141 | The output's reader closed the pipe, as `head` does |
+
+## Limits
+`compile` refuses sizes whose table wouldn't be small, and leaves any file at `--out` as it was.
+- The thickest size may be at most 10,000,000 steps. A step is the sizes' greatest common divisor.
+- A table may have at most 1,000,000,000 choices, as the summary counts them.
+
+Thick sizes that nearly match are the usual cause of a refusal, so try leaving one of them out.
+
+    $ tmp/shims compile 101599 101600 --out tmp/room.shims
+    shims: these sizes need 10322356802 choices, and the limit is 1000000000
+
+A table that's already saved opens and answers, however large it is.
 
 ## How it works
 - Every stack is a multiple of the *step*, the sizes' greatest common divisor, so the table counts in steps (src/sizes.stet).
@@ -36,7 +48,8 @@ Sixteen inch sizes from 25 to 25,400 make a table of 17 KB, which answers two mi
 
 ## What's proved
 For any sizes (see `compile` in src/stacks.stet and src/main.stet):
-- Compiling ends. Sizes are refused only if they need over 2^48 choices, which can't happen unless the thickest is over 16,777,216 steps.
+- Compiling ends. Sizes are refused as too large exactly when they break a limit, which can't happen unless the thickest is over 31,622 steps. The refusal has the true number, for the first limit that's broken. Putting it in the message is only tested.
+- The search isn't begun beyond the limit on steps, nor the table beyond either limit.
 - The best stacks repeat from the table's repeat point, and from no earlier one. The table ends there, rounded up to a block of 64 choices, and a choice takes only the bits that it takes to count the sizes.
 - The bytes that the command saves read back as the same table, for just the sizes that were given.
 

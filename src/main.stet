@@ -32,9 +32,10 @@ const exit_impossible = 1
 const exit_stopped = 2
 const exit_output_lost = 101
 
-// The search's memory grows with the thickest size, and the sweep's with the choices too. So neither
-// is begun beyond README.md's limits.
+// The search's memory grows with the thickest size, and the sweep's with the choices too. So
+// neither is begun beyond README.md's limits.
 claim before remainders.repeat_point(in_steps) { in_steps[0] <= 10_000_000 }
+
 claim before sweep.best_choices(in_steps, choices) {
   in_steps[0] <= 10_000_000 and choices <= 1_000_000_000
 }
@@ -86,14 +87,12 @@ fn compile(sizes: SizeList, out: cli.File) {
 
   claim if succeeds { io.save returned _ }
 
-  // It only stops for sizes that need too many choices, or a file that can't be saved.
+  // It only stops for sizes that break a limit, or a file that can't be saved.
   claim if fails {
     stacks.compile failed _ or io.is_same_file failed _ or io.save failed _
   }
 
-  compiled = stacks.compile(Sizes(sizes)) catch e {
-    fail Stopped { message: "these sizes need {e.choices} choices, which won't fit in memory" }
-  }
+  compiled = stacks.compile(Sizes(sizes)) catch e { fail Stopped { message: report.refusal(e) } }
 
   // If the table goes to standard output, a summary there would become part of it.
   is_standard_output = io.is_same_file(out.path(), "/dev/stdout") catch e { fail stopped_by(e) }

@@ -108,6 +108,16 @@ pub proof fn repeats_forever(sizes: [ShimSize], point: Int, thickness: Int) {
   }
 }
 
+pub proof fn repeat_point_is_unique(sizes: [ShimSize], point: Int) {
+  require is_thickest_first(sizes), is_repeat_point(sizes, point)
+  claim every other: Int {
+    if is_repeat_point(sizes, other) { other == point }
+  } by {
+    if other > point { repeats_forever(sizes, point, other - 1) }
+    if other < point { repeats_forever(sizes, other, point - 1) }
+  }
+}
+
 // From the last row below the point, each further row costs exactly one more piece.
 pub proof fn each_row_is_one_plate(sizes: [ShimSize], point: Int, rest: Int, plates: Int) {
   require is_thickest_first(sizes),

@@ -1,6 +1,6 @@
-// What the command prints. Every thickness is in microns.
+// What the command prints. Every thickness is in microns, unless it's said to be in steps.
 import big { Nat }
-import ./stacks { Answer, Layer, Table }
+import ./stacks { Answer, Layer, Table, TooLarge, max_choices, max_steps }
 
 pub fn summary(compiled: Table) -> Text {
   sizes = compiled.sizes
@@ -10,6 +10,13 @@ pub fn summary(compiled: Table) -> Text {
     repeats from: {i128(compiled.repeat_point) * sizes.step}
     choices: {compiled.repeat_point}, of {compiled.choices.width.with_noun("bit", "bits")} each
     """
+}
+
+pub fn refusal(excess: TooLarge) -> Text {
+  match excess {
+    :steps(steps) => "the thickest size is {steps} steps, and the limit is {max_steps}"
+    :choices(choices) => "these sizes need {choices} choices, and the limit is {max_choices}"
+  }
 }
 
 // An answer's line, in terms of the numbers that `stacks.is_right` judges.

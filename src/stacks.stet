@@ -9,6 +9,10 @@ import ./remainders
 import ./sizes { ShimSize, Sizes, has_no_common_divisor }
 import ./sweep { no_shim }
 
+// These keep a table small. They're for `compile` alone, so a saved table may be larger.
+pub const max_steps = 10_000_000  // in the thickest size
+pub const max_choices = 1_000_000_000
+
 pub type Table {
   pub readonly sizes: Sizes,
   pub readonly repeat_point: Size,  // in steps
@@ -29,8 +33,8 @@ pub type Answer = stack(List<Layer>) | impossible(Nearest)
 // A table's choices don't lead down to 0, which can't happen to one that was compiled.
 pub type BadChoice {}
 
-// The sizes need more choices than any machine's memory could hold.
-pub data TooLarge { choices: Int }
+// The limit that some sizes break, and how many they have.
+pub type TooLarge = steps(Int) | choices(Int)
 
 // Any combination of shims, each in microns.
 pub spec data Pile { shims: List<Int> }
@@ -136,18 +140,25 @@ pub fn compile(sizes: Sizes) -> Table {
     }
   }
 
-  // Sizes are only refused if they really need over 2^48 choices, which takes a thickest plate of
-  // over 2^24 steps.
-  claim if fails TooLarge(needed) {
-    needed.choices > 1 << 48 and optimum.is_repeat_point(sizes.in_steps, needed.choices)
+  // A refusal has the true number, for the first limit that's broken.
+  claim if fails TooLarge(excess) {
+    match excess {
+      :steps(steps) => steps == sizes.in_steps[0] and steps > 10_000_000
+      :choices(choices) => optimum.is_repeat_point(sizes.in_steps, choices)
+        and choices > 1_000_000_000
+        and sizes.in_steps[0] <= 10_000_000
+    }
   }
 
-  claim if sizes.in_steps[0] <= 1 << 24 { succeeds }
+  claim if sizes.in_steps[0] <= 31_622 { succeeds }  // Its square is within the limit on choices.
   claim never panics
   claim terminates
 
+  // The search takes memory for each step of the thickest size, so that's checked before it.
+  if sizes.in_steps[0] > max_steps { fail TooLarge.steps(sizes.in_steps[0]) }
   repeat_point = remainders.repeat_point(sizes.in_steps)
-  if repeat_point > Size.max_items() { fail TooLarge { choices: repeat_point } }
+  proof optimum.repeat_point_is_unique(sizes.in_steps, repeat_point)
+  if repeat_point > max_choices { fail TooLarge.choices(repeat_point) }
   Table { sizes, repeat_point, choices: sweep.best_choices(sizes.in_steps, repeat_point) }
 }
 

@@ -21,13 +21,6 @@ code=0
 "$PROGRAM" query close.shims 25400 > out 2>&1 || code=$?
 expect_equal "$code $(cat out)" "2 shims: close.shims: it's damaged, so compile it again"
 
-# The least such pair that has over 2^48 choices is refused with a message.
-code=0
-"$PROGRAM" compile 16777216 16777217 --out huge.shims 2> err || code=$?
-expect_equal "$code $(cat err)" \
-  "2 shims: these sizes need 281474976710657 choices, which won't fit in memory"
-[ ! -e huge.shims ]
-
 # An inch set, at every micron up to 200 mm, against a plain count that knows nothing of repeats.
 sizes="25 38 51 76 102 127 254 381 508 762 1016 1575 3175 6350 12700 25400"
 "$PROGRAM" compile $sizes --out inch.shims > /dev/null

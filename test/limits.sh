@@ -27,3 +27,27 @@ expect_refused "9999999 10000000" \
 expect_refused "101599 101600" "these sizes need 10322356802 choices, and the limit is 1000000000"
 expect_refused "999999999 1000000000" \
   "the thickest size is 1000000000 steps, and the limit is 10000000"
+expect_refused "16777216 16777217" "the thickest size is 16777217 steps, and the limit is 10000000"
+
+# One over each limit.
+expect_refused "3 30000003" "the thickest size is 10000001 steps, and the limit is 10000000"
+expect_refused "25000 40001" "these sizes need 1000000001 choices, and the limit is 1000000000"
+
+# Exactly at each limit. The checksums are of the files that were made before there were limits.
+"$PROGRAM" compile 5994 667336 --out t > out
+expect_equal "$(cat out)" "sizes: 667336 5994
+step: 2
+repeats from: 2000000000
+choices: 1000000000, of 2 bits each"
+expect_equal "$(cksum < t)" "2100784777 250000048"
+
+"$PROGRAM" compile 100 1000000000 --out t > out
+expect_equal "$(cat out)" "sizes: 1000000000 100
+step: 100
+repeats from: 1000000000
+choices: 10000000, of 2 bits each"
+expect_equal "$(cksum < t)" "2781701402 2500047"
+expect_equal "$("$PROGRAM" query t 1000000200 150 || echo "exit code $?")" \
+"1000000200: 3 pieces, 1 x 1000000000 + 2 x 100
+150: impossible, nearest are 100 and 200
+exit code 1"
