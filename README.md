@@ -50,6 +50,7 @@ Sixteen inch sizes from 25 to 25,400 make a table of 17 KB, which answers two mi
 For any sizes (see `compile` in src/stacks.stet and src/main.stet):
 - Compiling ends. Sizes are refused as too large exactly when they break a limit, which can't happen unless the thickest is over 31,622 steps. The refusal has the true number, for the first limit that's broken. Putting it in the message is only tested.
 - The search isn't begun beyond the limit on steps, nor the table beyond either limit.
+- A command whose sizes are refused, as invalid or as too large, makes no file and changes none.
 - The best stacks repeat from the table's repeat point, and from no earlier one. The table ends there, rounded up to a block of 64 choices, and a choice takes only the bits that it takes to count the sizes.
 - The bytes that the command saves read back as the same table, for just the sizes that were given.
 

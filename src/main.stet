@@ -51,6 +51,10 @@ fn main() -> u8 {
   // However the command ends, each line that it printed was written, or the exit code says not.
   claim after Console.print(_) returned _ { Stdout.flush returned :done or result == 101 }
 
+  // Rule 9: a refusal of the sizes saves nothing, and only a save changes a file.
+  claim if cli.read failed _ or stacks.compile failed _ { io.save never called }
+  claim never uses files except [files.read, io.save]
+
   claim never panics except ["deep recursion"]  // big recurses, on halves of its numbers.
 
   command = cli.read<Command>("shims") catch e { return cli.report(e) }

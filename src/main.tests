@@ -7,6 +7,10 @@ import ./model { SmallSizes }
 
 type SmallThickness = Int where 0 <= it <= 3000
 
+// With any thicker size that shares no factor, one of these breaks a limit.
+type ManySteps = Int where 31_623 <= it <= 50_000
+type Step = Int where 1 <= it <= 40
+
 // The last best stack with no 500 in it is 4 x 400 + 1 x 75, which makes 1675.
 const room_summary =
   "sizes: 500 400 75 50\nstep: 25\nrepeats from: 1700\nchoices: 68, of 3 bits each\n"
@@ -154,6 +158,29 @@ test "a bad size leaves the old table alone" with scenarios {
     }
 
     expect run_command("show room").stdout == room_summary
+  })
+}
+
+// For a pair, the last best stack with no thick plate has one less thin shim than that has steps.
+test "a pair that breaks a limit is told its number, and changes no file" (
+  thin: ManySteps,
+  step: Step,
+) with scenarios {
+  with_room(() => {
+    saved = read_file_bytes("room")
+    for thick in [thin + 1, 2 * thin - 1, 400 * thin + 1] {
+      message = if thick > 10_000_000 {
+        "the thickest size is {thick} steps, and the limit is 10000000"
+      } else {
+        "these sizes need {(thick - 1) * thin + 1} choices, and the limit is 1000000000"
+      }
+
+      for out in ["room", "new"] {
+        expect run_command("compile {thin * step} {thick * step} --out {out}") == stopped(message)
+      }
+    }
+
+    expect read_file_bytes("room") == saved and read_file_bytes("new") is none
   })
 }
 
