@@ -83,5 +83,6 @@ These are only tested:
 - That damage changes the checksum. It's a CRC-32, so about one in four billion random changes would pass.
 - That the files read and written are the ones that were named, that `--out` gets nothing but the table, and that a crash or a second command during a save leaves a whole table.
 - Reading the command line, and that every word of standard input is taken, in order.
+- That a table that was saved before there were limits, and that breaks them, still opens and answers.
 - That the same sizes in another order, or with repeats, give the very same file.
-- The summary that `compile` and `show` print, the messages, and that a refusal exits with 2.
+- The summary that `compile` and `show` print, the messages, and that a refusal exits with 2. A refusal of sizes is also tested to print nothing else.

@@ -51,3 +51,20 @@ expect_equal "$("$PROGRAM" query t 1000000200 150 || echo "exit code $?")" \
 "1000000200: 3 pieces, 1 x 1000000000 + 2 x 100
 150: impossible, nearest are 100 and 200
 exit code 1"
+
+# A table that breaks both limits still answers. This is the file that 2 and 500000001 made before
+# there were limits, byte for byte. Between its ends, it's two runs of a 16-byte pattern.
+{
+  echo U0hJTYOpH8ihMv6CQ7KY++sbUtbcAQAAAAAAAAAAVFU= | base64 -d
+  yes UUUUUU........U | head -c 124999984 | tr '.\n' '\000U'
+  yes UUUUUU........U | head -c 125000000 | LC_ALL=C tr '.\n' '\252U'
+  echo VVVVVVVV/v////////8BAAAAAAAAAAKCtgFL3eoCAWXNHQIAAAABGwHKmjuBoR4N | base64 -d
+} > t
+expect_equal "$("$PROGRAM" show t)" "sizes: 500000001 2
+step: 1
+repeats from: 1000000001
+choices: 1000000001, of 2 bits each"
+expect_equal "$("$PROGRAM" query t 499999999 1000000000 1000000002)" \
+"499999999: impossible, nearest are 499999998 and 500000000
+1000000000: 500000000 pieces, 500000000 x 2
+1000000002: 2 pieces, 2 x 500000001"
