@@ -113,8 +113,10 @@ pub proof fn repeat_point_is_unique(sizes: [ShimSize], point: Int) {
   claim every other: Int {
     if is_repeat_point(sizes, other) { other == point }
   } by {
-    if other > point { repeats_forever(sizes, point, other - 1) }
-    if other < point { repeats_forever(sizes, other, point - 1) }
+    // The stacks would already repeat just below the later of the two.
+    if other != point {
+      repeats_forever(sizes, min(point, other), max(point, other) - 1)
+    }
   }
 }
 

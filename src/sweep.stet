@@ -115,6 +115,8 @@ simd fn choose_block(sizes: [ShimSize], edit window: [Pieces], at: Size, start: 
   // A thinner shim may lie on a stack from this same block, so those go a lane at a time.
   for lane in 0..block_size {
     invariant holds_counts(sizes, window, at + lane, start + lane)
+
+    // The lanes before this one have tried every size.
     invariant every done in 0..lane { is_best_choice(sizes, start + done, block[done]) }
 
     var least = best[lane], choice = block[lane]
