@@ -4,11 +4,13 @@
 None.
 
 ## Rules that must always hold
-1. A stack adds up exactly to the thickness that I asked for, and uses only my sizes.
-2. No stack of my sizes makes that thickness with fewer pieces.
-3. I'm told that a thickness is impossible only when no combination of my sizes makes it.
+My *range* is the thickness that I asked for, with its tolerance on each side. It includes both ends, and stops at 0. With no tolerance, it's that thickness alone.
+
+1. A stack uses only my sizes, adds up exactly to what its line says, and is never outside my range.
+2. No stack in my range has fewer pieces, and none with as few is nearer to my thickness.
+3. I'm told "impossible" only when nothing in my range can be made.
 4. The thicknesses that I'm offered instead can be made, and nothing between them can.
-5. Every thickness gets an answer, however large it is.
+5. Every thickness gets an answer, however large it or its tolerance is.
 6. The table stops at the point where the best stacks start to repeat, and takes a few bits for each choice.
 7. A saved table gives the answers that it was compiled with. If the file has been damaged, I'm told so.
 8. Valid sizes are refused as too large exactly when they break one of README.md's two limits, and the number that I'm told is true.
@@ -16,12 +18,16 @@ None.
 
 ## Other rules
 - A table has no quantities, so a stack may use any number of each size.
-- Of two stacks with equally few pieces, the answer is the one with more of the thickest size in which they differ.
+- Of two stacks with equally few pieces that are equally near, the answer is the thinner. If they're of one thickness, it is the one with more of the thickest size in which they differ.
 - 0 is a possible thickness, made of no shims. So it's the lower neighbor of anything thinner than the thinnest shim.
 - The order of the sizes doesn't matter, and nor does naming one twice.
 - Sizes that break both limits get only the message about the thickest size.
 - A refusal of sizes writes nothing to standard output. Refusing a pair takes under 200 MB of memory.
-- A thickness is plain digits, with no sign, comma or unit. A query stops at the first word that isn't one, after answering those before it. But an unknown option, such as `-x`, is refused before any answer.
+- A thickness is plain digits, with no sign, comma or unit, and so is each side of a tolerance. A thickness's own tolerance has both parts, plus first, so `800+5`, `800-810` and `800-10+5` are bad words.
+- A query stops at the first bad word, after answering those before it. But an unknown option, such as `-x`, is refused before any answer.
+- An option's value that isn't plain digits is quoted and refused before any answer, even if another option overrides it.
+- If an option is given twice, its last value counts.
+- With the inch sizes, one query takes well under a second, however wide its tolerance. A query with no tolerance searches no range.
 - A query reports lost output when it ends, and doesn't stop early for it.
 - A table comes from someone I trust, so it has to show damage, but not forgery.
 - `compile` replaces the file at `--out`, whether or not it's a table. If it's interrupted, the file is the old one or the new one.
