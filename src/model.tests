@@ -72,3 +72,13 @@ fn beats(counts: [Size], other: [Size]) -> Bool {
 pub fn thickest_first(sizes: [ShimSize]) -> List<ShimSize> {
   Set.of(sizes).keys().sorted().reversed()
 }
+
+// Returns the thickness to make, by trying every one in the range. `best` is from `best_stacks`.
+pub fn best_in_range(best: [List<Size>?], microns: Size, under: Size, over: Size) -> Size? {
+  var ranks = List<(Int, Int, Size)>()
+  for made in max(microns - under, 0)..=microns + over {
+    if best[made] is some(counts) { ranks.push((counts.sum(), (made - microns).abs(), made)) }
+  }
+
+  (try ranks.min()).2
+}

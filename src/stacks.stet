@@ -1,11 +1,12 @@
 // The compiled table, and the answers that it gives.
-part proofs/stacks, proofs/ties
+part ranges, proofs/stacks, proofs/ties
 
 import big { Nat }
 import bytes { Bytes }
 import ./choices { Choices }
 import ./optimum
 import ./remainders
+import ./requests { Request }
 import ./sizes { ShimSize, Sizes, has_no_common_divisor }
 import ./sweep { no_shim }
 

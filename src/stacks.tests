@@ -1,6 +1,8 @@
 import ./model { SmallSizes }
+import ./requests { Tolerance }
 
 type Scale = Int where 1 <= it <= 4
+type Side = Int where 0 <= it <= 700
 
 fn stack_of(layers: [(Size, Int)]) -> Answer {
   :stack(layers.map(((count, microns)) => Layer { microns, count: nat(count) }))
@@ -92,6 +94,83 @@ test "answers match the model near 0, around the repeat point and beyond it" (
   }
 }
 
+fn within(microns: Size, under: Size, over: Size) -> Request {
+  Request { microns: nat(microns), tolerance: Tolerance { under: nat(under), over: nat(over) } }
+}
+
+test "in a range, the fewest pieces win, then the nearest, then the thinner" {
+  compiled = compile(Sizes([50, 75, 400, 500]))
+  expect compiled.answer_within(within(775, 25, 25)) == stack_of([(2, 400)])
+  expect compiled.answer_within(within(460, 60, 60)) == stack_of([(1, 500)])
+  expect compiled.answer_within(within(450, 50, 50)) == stack_of([(1, 400)])
+}
+
+test "a range includes both ends, and stops at 0" {
+  compiled = compile(Sizes([50, 75, 400, 500]))
+  expect compiled.answer_within(within(810, 10, 0)) == stack_of([(2, 400)])
+  expect compiled.answer_within(within(790, 0, 10)) == stack_of([(2, 400)])
+  expect compiled.answer_within(within(810, 9, 14)) == between(800, 825)
+  expect compiled.answer_within(within(500, each(500, 501), 0)) == stack_of([])
+}
+
+test "a tolerance on each side of 64 bits" {
+  compiled = compile(Sizes([50, 75, 400, 500]))
+  wide = nat(2).pow(each(62, 63, 64, 200))
+  expect compiled.answer_within(Request {
+    microns: wide.add(nat(1275)),
+    tolerance: Tolerance { under: wide, over: wide },
+  }) == stack_of([(3, 500)])
+
+  expect compiled.answer_within(Request {
+    microns: nat(1275),
+    tolerance: Tolerance { under: nat(0), over: wide },
+  }) == stack_of([(1, 500), (2, 400)])
+}
+
+fn expect_models_choice(
+  compiled: Table,
+  best: [List<Size>?],
+  microns: Size,
+  under: Size,
+  over: Size,
+) {
+  sizes = compiled.sizes.in_microns().map(size => ShimSize(size))
+  made = model.best_in_range(best, microns, under, over) else microns
+  expect compiled.answer_within(within(microns, under, over)) == models_answer(sizes, best, made)
+}
+
+test "ranges match the model for every set of sizes up to 6 steps" {
+  step = each(1, 2, 3)
+  all_sizes = List.filled_by(6, i => ShimSize((6 - i) * step))
+  for members in 1..1 << 6 {
+    sizes = all_sizes.filter(size => (members >> (size / step - 1)) & 1 == 1)
+    compiled = compile(Sizes(sizes))
+    best = model.best_stacks(sizes, 40 * step + 30)
+    for microns in 0..40 * step {
+      for under in [0, 1, 2, 5, 20] {
+        for over in [0, 1, 2, 5, 20] { expect_models_choice(compiled, best, microns, under, over) }
+      }
+    }
+  }
+}
+
+test "ranges match the model near 0, around the repeat point and beyond it" (
+  small_sizes: SmallSizes,
+  scale: Scale,
+  under: Side,
+  over: Side,
+) {
+  given = small_sizes.map(size => ShimSize(size * scale))
+  compiled = compile(Sizes(given))
+  point = compiled.repeat_point * compiled.sizes.step
+  best = model.best_stacks(model.thickest_first(given), point + 3500)
+  for middle in [10, point / 2, point, point + under, point + 2000] {
+    for microns in max(middle - 10, 0)..middle + 10 {
+      expect_models_choice(compiled, best, microns, under, over)
+    }
+  }
+}
+
 // The choice for 1 is a size that doesn't exist, or one that's too thick. The one for 4 leads to an
 // impossible thickness.
 test "choices that don't lead down to 0 are refused" {
@@ -101,4 +180,5 @@ test "choices that don't lead down to 0 are refused" {
   choices.push(block)
   forged = Table { sizes: Sizes([5, 3]), repeat_point: 13, choices }
   expect forged.answer(nat(microns)) fails BadChoice {}
+  expect forged.answer_within(within(microns, 0, 1)) fails BadChoice {}
 }

@@ -1,6 +1,7 @@
 import big { Nat }
 import codec
 import ./model { SmallSizes }
+import ./requests { Request, Tolerance }
 import ./sizes { Sizes }
 
 fn sample() -> Table { stacks.compile(Sizes([30, 50])) }
@@ -36,19 +37,40 @@ test "a file that's cut short or added to is noticed" {
   expect decode(file + [0]) fails :damaged
 }
 
-// The checksum is no defense against someone who means to change the file.
-test "a forged table can't crash a query, or give a stack of the wrong thickness" {
+// The checksum is no defense against someone who means to change the file. Returns the tables that
+// still open when the byte at this position is changed.
+fn forgeries(at: Size) -> List<Table> {
   genuine = encode(sample())
-  at = each(4..genuine.size - 4)
+  var tables = List<Table>()
   for byte in [0, 1, 2, 23, 64, 255, genuine[at] ^ 1, genuine[at] ^ 8] {
     var file = copy genuine[..genuine.size - 4]
     file[at] = byte
     file.put_le32(crc.crc32(0, file))
-    forged = decode(file) catch :damaged { continue }
+    tables.push(decode(file) catch :damaged { continue })
+  }
+
+  tables
+}
+
+test "a forged table can't crash a query, or give a stack of the wrong thickness" {
+  for forged in forgeries(each(4..encode(sample()).size - 4)) {
     for microns in 0..300 by 5 {
       answer = forged.answer(Nat.from_u64(u64(microns))) catch stacks.BadChoice(_) { continue }
       if answer is :stack(layers) {
         expect layers.sum(layer => Int(layer.count.limbs[0]) * layer.microns) == microns
+      }
+    }
+  }
+}
+
+test "a forged table can't give a stack that's outside the range" {
+  tolerance = Tolerance { under: Nat.from_u64(7), over: Nat.from_u64(25) }
+  for forged in forgeries(each(4..encode(sample()).size - 4)) {
+    for microns in 0..300 by 5 {
+      request = Request { microns: Nat.from_u64(u64(microns)), tolerance }
+      answer = forged.answer_within(request) catch stacks.BadChoice(_) { continue }
+      if answer is :stack(layers) {
+        expect -7 <= layers.sum(layer => Int(layer.count.limbs[0]) * layer.microns) - microns <= 25
       }
     }
   }

@@ -1,0 +1,86 @@
+// Chooses which thickness to make, when a request allows a range of them.
+//
+// A stack isn't the best if it has a *spare* shim: one that could come off and leave it in the
+// range. A stack that's a whole thickest plate above the range's low end can spare any of its
+// shims. So however wide the range is, only its first row is searched.
+part of stacks
+
+// A possible thickness in the range.
+data Candidate {
+  steps: Size,
+  pieces: Size,
+  distance: Int,  // in microns
+}
+
+pub fn Table.answer_within(self, request: Request) -> Answer {
+  if request.is_exact() { return @answer(request.microns) }
+
+  // If nothing in the range can be made, its neighbors are those of any thickness in it.
+  made = @best_thickness(request) else return @answer(request.microns)
+  @answer(made)
+}
+
+// Returns none if nothing in the range can be made.
+fn Table.best_thickness(self, request: Request) -> Nat? {
+  low = request.low()
+  step = @sizes.step
+  (steps, leftover) = divide(low.add(nat(step - 1)), step)
+  (plates, first) = @take_off_repeats(steps)
+
+  // These are in microns above the low end, so the search needs no big numbers. An aim beyond the
+  // row ranks its thicknesses just as one at its end does.
+  row = @thickest() * step
+  start = step - 1 - leftover
+  aim = rise_up_to(row, low, request.microns)
+  end = rise_up_to(row - 1, low, request.high())
+  best = try @best_candidate(first, start, aim, end)
+  @in_microns(plates, best.steps)
+}
+
+// Tries each thickness from `first` steps, which is `start` microns, up to `end` microns.
+fn Table.best_candidate(self, first: Size, start: Int, aim: Int, end: Int) -> Candidate? {
+  var best: Candidate? = none
+  for extra in 0..@thickest() {
+    microns = start + extra * @sizes.step
+    if microns > end { break }
+    pieces = @pieces_unless_spare(first + extra, extra) else continue
+    candidate = Candidate { steps: first + extra, pieces, distance: (microns - aim).abs() }
+
+    // The thinner came first, so it wins a tie.
+    if best is some(other) and not candidate.beats(other) { continue }
+    best = candidate
+  }
+
+  best
+}
+
+fn Candidate.beats(self, other: Candidate) -> Bool {
+  if @pieces == other.pieces { @distance < other.distance } else { @pieces < other.pieces }
+}
+
+// Counts the pieces in a thickness's best stack. Returns none if it's impossible, or as soon as it
+// meets a shim of at most `extra` steps, which saves counting long runs of thin ones.
+fn Table.pieces_unless_spare(self, steps: Size, extra: Size) -> Size? {
+  var left = steps, pieces: Size = 0
+  if left >= @repeat_point {
+    left -= @thickest()
+    pieces = 1
+  }
+
+  if not @is_possible(left) { return none }
+  while left > 0 {
+    size = @sizes.in_steps.get(@choices.at(left) - 1) else fail BadChoice {}
+    if size > left { fail BadChoice {} }
+    if size <= extra { return none }
+    left -= size
+    pieces += 1
+  }
+
+  pieces
+}
+
+// How far `high` is above `low`, or the limit if that's less.
+fn rise_up_to(limit: Int, low: Nat, high: Nat) -> Int {
+  rise = high.checked_sub(low) else panic("the low end is never above the rest of its range")
+  if rise.to_u64() is some(microns) and microns < u64(limit) { Int(microns) } else { limit }
+}
