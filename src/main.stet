@@ -5,6 +5,7 @@ import io
 import system
 import ./remainders
 import ./report
+import ./requests { Request, Tolerance }
 import ./sizes { ShimSize, Sizes }
 import ./stacks { Table }
 import ./sweep
@@ -12,9 +13,12 @@ import ./table_file { Unreadable }
 
 // Finds the stack with the fewest shims for any thickness. All numbers are whole microns.
 type Command =
-  | compile(sizes: SizeList, CompileOptions)        // make a table for these shim sizes
-  | query(file: cli.File, thicknesses: List<Text>)  // answer these, or those on standard input
-  | show(file: cli.File)                            // describe a table
+  // make a table for these shim sizes
+  | compile(sizes: SizeList, CompileOptions)
+  // answer these, or those on standard input
+  | query(file: cli.File, thicknesses: List<Text>, QueryOptions)
+  // describe a table
+  | show(file: cli.File)
 
 type SizeList = List<ShimSize> where it.size > 0
 
@@ -22,8 +26,19 @@ data CompileOptions {
   out: cli.File,  // where to save the table
 }
 
+// These keep every value as it was typed, so that any bad one is refused, and can be quoted.
+data QueryOptions {
+  under: List<cli.AnyText>,   // a stack may be this much thinner
+  over: List<cli.AnyText>,    // a stack may be this much thicker
+  within: List<cli.AnyText>,  // both, unless --under or --over sets that side
+}
+
 Command is cli.Cli
 CompileOptions is cli.Cli { out as "-o --out FILE" }
+
+QueryOptions is cli.Cli {
+  under as "--under N", over as "--over N", within as "--within N"
+}
 
 // Stops the command, with a message for the user.
 type Stopped { message: Text }
@@ -43,10 +58,12 @@ claim before sweep.best_choices(in_steps, choices) {
 fn main() -> u8 {
   // The exit codes are README.md's, and not the constants, so that a wrong constant is caught.
   claim if result == 0 {
-    run never failed _ and Table.answer never returned :impossible(_)
+    run never failed _ and Table.answer_within never returned :impossible(_)
   }
 
-  claim if result == 1 { run returned _ and Table.answer returned :impossible(_) }
+  claim if result == 1 {
+    run returned _ and Table.answer_within returned :impossible(_)
+  }
 
   // However the command ends, each line that it printed was written, or the exit code says not.
   claim after Console.print(_) returned _ { Stdout.flush returned :done or result == 101 }
@@ -72,7 +89,9 @@ fn main() -> u8 {
 fn run(command: Command) -> u8 {
   match command {
     :compile(sizes, options) => compile(sizes, options.out)
-    :query(file, thicknesses) => if not query(file, thicknesses) { return exit_impossible }
+    :query(file, thicknesses, options) => {
+      if not query(file, thicknesses, options.tolerance()) { return exit_impossible }
+    }
     :show(file) => Console.print(report.summary(load(file)))
   }
 
@@ -105,64 +124,79 @@ fn compile(sizes: SizeList, out: cli.File) {
 }
 
 // Returns whether every thickness was possible.
-fn query(file: cli.File, thicknesses: [Text]) -> Bool {
+fn query(file: cli.File, thicknesses: [Text], tolerance: Tolerance) -> Bool {
   claim never uses files except [files.read]
 
   // Each line spells the table's answer for the thickness that was just read, and that answer is
   // right if the table is one that `compile` made.
   claim before Console.print(line) {
     last load returned loaded
-      and last parse_thickness returned asked
-      and last Table.answer returned given
-      and line == report.spelled(asked.value(), given)
-      and if loaded.is_genuine() { stacks.is_right(given, loaded.sizes, asked.value()) }
+      and last parse_request returned asked
+      and last Table.answer_within returned given
+      and line == report.spelled(asked, given)
+      and if loaded.is_genuine() { stacks.is_right_within(given, loaded.sizes, asked) }
   }
 
   // The operands are taken in order, and each thickness gets its line before the next is read.
-  claim before parse_thickness(word) {
-    Console.print.calls.size == parse_thickness.calls.size
-      and if thicknesses.size > 0 { thicknesses.get(parse_thickness.calls.size) == word }
+  claim before parse_request(word, _) {
+    Console.print.calls.size == parse_request.calls.size
+      and if thicknesses.size > 0 { thicknesses.get(parse_request.calls.size) == word }
   }
 
   claim if succeeds {
-    Console.print.calls.size == parse_thickness.calls.size
-      and parse_thickness.calls.size >= thicknesses.size
+    Console.print.calls.size == parse_request.calls.size
+      and parse_request.calls.size >= thicknesses.size
   }
 
-  claim if succeeds { result == not Table.answer returned :impossible(_) }
+  claim if succeeds { result == not Table.answer_within returned :impossible(_) }
 
   // Given operands, it only stops for a file or a word that can't be used.
   claim if fails and thicknesses.size > 0 {
     io.read failed _
       or table_file.decode failed _
-      or parse_thickness failed _
-      or Table.answer failed _
+      or parse_request failed _
+      or Table.answer_within failed _
   }
 
   compiled = load(file)
   var all_possible = true
-  for_each_thickness(thicknesses, microns => {
-    answer = compiled.answer(microns) catch _ { fail unreadable(file, :damaged) }
+  for_each_request(thicknesses, tolerance, request => {
+    answer = compiled.answer_within(request) catch _ { fail unreadable(file, :damaged) }
     if answer is :impossible(_) { all_possible = false }
-    Console.print(report.answer_line(microns, answer))
+    Console.print(report.answer_line(request, answer))
   })
 
   all_possible
 }
 
 // With no operands, it handles each line of standard input as that arrives.
-fn for_each_thickness(operands: [Text], handle: fn(Nat) fails Stopped) {
-  for operand in operands { handle(parse_thickness(operand)) }
+fn for_each_request(operands: [Text], tolerance: Tolerance, handle: fn(Request) fails Stopped) {
+  for operand in operands { handle(parse_request(operand, tolerance)) }
   if operands.size > 0 { return }
 
   io.each_stdin_line(line => {
-    for word in line.words() { handle(parse_thickness(word.utf8_lossy())) }
+    for word in line.words() { handle(parse_request(word.utf8_lossy(), tolerance)) }
   }) catch io.Error(e) {
     fail stopped_by(e)
   }
 }
 
-fn parse_thickness(word: Str) -> Nat {
+fn parse_request(word: Str, tolerance: Tolerance) -> Request {
+  Request { microns: parse_microns(word), tolerance }
+}
+
+fn QueryOptions.tolerance(self) -> Tolerance {
+  within = last_value(@within) else Nat.zero()
+  Tolerance { under: last_value(@under) else within, over: last_value(@over) else within }
+}
+
+fn last_value(values: [cli.AnyText]) -> Nat? {
+  var last: Nat? = none
+  for value in values { last = parse_microns(value.text()) }
+  last
+}
+
+fn parse_microns(word: Str) -> Nat {
   claim succeeds == (word.size > 0 and every digit in word.bytes { '0' <= digit <= '9' })
   claim if succeeds { result.value() == value_of_digits(word, 10) }
 

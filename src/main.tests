@@ -6,6 +6,7 @@ import server/scenarios {
 import ./model { SmallSizes }
 
 type SmallThickness = Int where 0 <= it <= 3000
+type Side = Int where 0 <= it <= 200
 
 // With any thicker size that shares no factor, one of these breaks a limit.
 type ManySteps = Int where 31_623 <= it <= 50_000
@@ -107,6 +108,108 @@ test "the whole output matches the model's" (given: SmallSizes, asked: List<Smal
       == CommandResult {
         exit_code: if asked.any(microns => best[microns] is none) { 1 } else { 0 },
         stdout: asked.map(microns => models_line(sizes, best, microns)).join(""),
+      }
+  })
+}
+
+test "--within gives each thickness the best stack in its range" with scenarios {
+  with_room(() => {
+    expect run_command("query room --within 25 810 800 775 1725 25 26") == CommandResult {
+      stdout: """
+        810: 2 pieces, 2 x 400, makes 800, 10 under
+        800: 2 pieces, 2 x 400
+        775: 2 pieces, 2 x 400, makes 800, 25 over
+        1725: 4 pieces, 1 x 500 + 3 x 400, makes 1700, 25 under
+        25: 0 pieces, makes 0, 25 under
+        26: 1 piece, 1 x 50, makes 50, 24 over
+
+        """,
+    }
+  })
+}
+
+test "--under and --over win over --within, and an option's last value counts" with scenarios {
+  options = each(
+    "--within 9 --over 14",
+    "--over 14 --within 9",
+    "--under 9 --within 14",
+    "--within 500 --under=009 --over 14",
+    "--over 1 --under 9 --over 14",
+  )
+  with_room(() => {
+    expect run_command("query room {options} 809 810 811 30") == CommandResult {
+      exit_code: 1,
+      stdout: """
+        809: 2 pieces, 2 x 400, makes 800, 9 under
+        810: impossible from 801 to 824, nearest are 800 and 825
+        811: 6 pieces, 1 x 500 + 3 x 75 + 2 x 50, makes 825, 14 over
+        30: impossible from 21 to 44, nearest are 0 and 50
+
+        """,
+    }
+  })
+}
+
+test "with both sides 0, the lines are those of an exact query" with scenarios {
+  options = each("--within 0", "--under 0", "--within 25 --under 0 --over 00")
+  with_room(() => {
+    expect run_command("query room 0 775 810 {options}") == run_command("query room 0 775 810")
+  })
+}
+
+test "an option's bad value is quoted before any answer, even if it's overridden" with scenarios {
+  option = each("--under", "--over", "--within")
+  with_room(() => {
+    for value in ["2.5", "-5", "+5", "", "-x", "5+1-1"] {
+      refusal = stopped("\"{value}\" isn't a whole number of microns")
+      expect run_command("query room 800 {option} '{value}'") == refusal
+      expect run_command("query room {option} '{value}'") == refusal
+      expect run_command("query room 800 {option}={value} --within 1 --under 1 --over 1") == refusal
+    }
+  })
+}
+
+fn models_line_within(
+  sizes: [ShimSize],
+  best: [List<Size>?],
+  microns: Size,
+  under: Size,
+  over: Size,
+) -> Text {
+  made = model.best_in_range(best, microns, under, over) else {
+    line = models_line(sizes, best, microns)
+    if under + over == 0 { return line }
+    return line.replace("impossible", "impossible from {microns - under} to {microns + over}")
+  }
+
+  stack = models_line(sizes, best, made).trim_prefix("{made}").trim_end()
+  if made < microns {
+    return "{microns}{stack}, makes {made}, {microns - made} under\n"
+  }
+
+  if made > microns {
+    return "{microns}{stack}, makes {made}, {made - microns} over\n"
+  }
+
+  "{microns}{stack}\n"
+}
+
+test "the whole output matches the model's, with a tolerance" (
+  given: SmallSizes,
+  asked: List<SmallThickness>,
+  under: Side,
+  over: Side,
+) with scenarios {
+  sizes = model.thickest_first(model.widened(given))
+  best = model.best_stacks(sizes, 3400)
+  words = asked.map(microns => "{microns}")
+  lines = asked.map(microns => models_line_within(sizes, best, microns, under, over))
+  scenarios.run(main, autostart: false, () => {
+    expect run_command("compile {given.map(size => "{size}").join(" ")} --out table").exit_code == 0
+    expect run_command("query table --under {under} --over {over}", input: words.join("\n"))
+      == CommandResult {
+        exit_code: if lines.any(line => line.contains("impossible")) { 1 } else { 0 },
+        stdout: lines.join(""),
       }
   })
 }

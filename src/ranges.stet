@@ -12,7 +12,48 @@ data Candidate {
   distance: Int,  // in microns
 }
 
+// Rules 1 to 4 of NOTES.md, and the rules for ties. It knows nothing of steps, rows or tables.
+pub spec fn is_right_within(answer: Answer, sizes: Sizes, request: Request) -> Bool {
+  match answer {
+    :stack(layers) => is_right(answer, sizes, total_microns(layers))
+      and is_best_within(sizes, request, total_microns(layers), total_pieces(layers))
+    :impossible(_) =>
+      is_right(answer, sizes, request.microns.value()) and is_impossible_within(sizes, request)
+  }
+}
+
+spec fn is_best_within(sizes: Sizes, request: Request, made: Int, pieces: Int) -> Bool {
+  request.allows(made) and every pile: Pile {
+    if pile.is_from(sizes) and request.allows(pile.shims.sum()) {
+      is_as_good(request.microns.value(), made, pieces, pile.shims.sum(), pile.shims.size)
+    }
+  }
+}
+
+spec fn is_impossible_within(sizes: Sizes, request: Request) -> Bool {
+  every pile: Pile {
+    not (pile.is_from(sizes) and request.allows(pile.shims.sum()))
+  }
+}
+
+// The fewest pieces come first, then the nearest to the aim, and then the thinner.
+spec fn is_as_good(aim: Int, made: Int, pieces: Int, other: Int, other_pieces: Int) -> Bool {
+  if pieces != other_pieces { return pieces < other_pieces }
+  if (made - aim).abs() != (other - aim).abs() { return (made - aim).abs() < (other - aim).abs() }
+  made <= other
+}
+
 pub fn Table.answer_within(self, request: Request) -> Answer {
+  claim if @is_genuine() { succeeds and is_right_within(result, @sizes, request) }
+
+  // Not even a forged table can set a die outside its tolerance.
+  claim if succeeds and result is :stack(layers) {
+    request.allows(total_microns(layers)) and every layer in layers { @sizes.has(layer.microns) }
+  }
+
+  claim never panics except ["deep recursion"]  // big recurses, on halves of its numbers.
+  claim terminates
+
   if request.is_exact() { return @answer(request.microns) }
 
   // If nothing in the range can be made, its neighbors are those of any thickness in it.

@@ -1,5 +1,6 @@
 // What the command prints. Every thickness is in microns, unless it's said to be in steps.
 import big { Nat }
+import ./requests { Request }
 import ./stacks { Answer, Layer, Table, TooLarge, max_choices, max_steps }
 
 pub fn summary(compiled: Table) -> Text {
@@ -19,20 +20,39 @@ pub fn refusal(excess: TooLarge) -> Text {
   }
 }
 
-// An answer's line, in terms of the numbers that `stacks.is_right` judges.
-pub spec fn spelled(microns: Int, answer: Answer) -> [u8] {
+// An answer's line, in terms of the numbers that `stacks.is_right_within` judges.
+pub spec fn spelled(request: Request, answer: Answer) -> [u8] {
+  microns = request.microns.value()
   match answer {
     :stack(layers) => {
       pieces = stacks.total_pieces(layers)
       noun = if pieces == 1 { " piece" } else { " pieces" }
-      decimal(microns) + ": " + decimal(pieces) + noun + spelled_layers(layers)
+      decimal(microns)
+        + ": "
+        + decimal(pieces)
+        + noun
+        + spelled_layers(layers)
+        + spelled_miss(microns, stacks.total_microns(layers))
     }
     :impossible(nearest) => decimal(microns)
-      + ": impossible, nearest are "
+      + ": impossible"
+      + spelled_range(microns, request.tolerance.under.value(), request.tolerance.over.value())
+      + ", nearest are "
       + decimal(nearest.below.value())
       + " and "
       + decimal(nearest.above.value())
   }
+}
+
+spec fn spelled_miss(microns: Int, made: Int) -> [u8] {
+  if made == microns { return [] }
+  side = if made < microns { " under" } else { " over" }
+  ", makes " + signed_decimal(made) + ", " + decimal((made - microns).abs()) + side
+}
+
+spec fn spelled_range(microns: Int, under: Int, over: Int) -> [u8] {
+  if under == 0 and over == 0 { return [] }
+  " from " + decimal(max(microns - under, 0)) + " to " + signed_decimal(microns + over)
 }
 
 spec fn spelled_layers(layers: [Layer]) -> [u8] {
@@ -45,14 +65,30 @@ spec fn spelled_layers(layers: [Layer]) -> [u8] {
     + signed_decimal(last.microns)
 }
 
-pub fn answer_line(microns: Nat, answer: Answer) -> Text {
-  claim result == spelled(microns.value(), answer)
+pub fn answer_line(request: Request, answer: Answer) -> Text {
+  proved require if answer is :stack(layers) { request.allows(stacks.total_microns(layers)) }
+  claim result == spelled(request, answer)
   claim never panics except ["deep recursion"]  // big recurses, on halves of its numbers.
 
   match answer {
-    :stack(layers) => stack_line(microns, layers)
-    :impossible(nearest) => "{microns}: impossible, nearest are {nearest.below} and {nearest.above}"
+    :stack(layers) => {
+      var line = stack_line(request.microns, layers)
+      if not request.is_exact() { line.add(miss(request.microns, height(layers))) }
+      line
+    }
+    :impossible(nearest) => {
+      range = if request.is_exact() { "" } else { " from {request.low()} to {request.high()}" }
+      "{request.microns}: impossible{range}, nearest are {nearest.below} and {nearest.above}"
+    }
   }
+}
+
+// Says what a stack makes and how far off that is, unless it's exact.
+fn miss(microns: Nat, made: Nat) -> Text {
+  if made == microns { return "" }
+  if microns.checked_sub(made) is some(under) { return ", makes {made}, {under} under" }
+  over = made.checked_sub(microns) else panic("it's neither exact nor under")
+  ", makes {made}, {over} over"
 }
 
 fn stack_line(microns: Nat, layers: [Layer]) -> Text {
@@ -74,4 +110,13 @@ fn stack_line(microns: Nat, layers: [Layer]) -> Text {
   }
 
   line
+}
+
+fn height(layers: [Layer]) -> Nat {
+  var microns = Nat.zero()
+  for layer in layers {
+    microns = microns.add(layer.count.mul(Nat.from_u64(u64(layer.microns))))
+  }
+
+  microns
 }

@@ -50,7 +50,8 @@ pub spec fn total_microns(layers: [Layer]) -> Int {
 
 pub spec fn total_pieces(layers: [Layer]) -> Int { layers.sum(layer => layer.count.value()) }
 
-// Rules 1 to 4 of NOTES.md, and the rule for ties. It knows nothing of steps, remainders or tables.
+// Rules 1 to 4 of NOTES.md for one exact thickness, and the rule for ties. It knows nothing of
+// steps, remainders or tables.
 pub spec fn is_right(answer: Answer, sizes: Sizes, microns: Int) -> Bool {
   match answer {
     :stack(layers) => is_exact(layers, sizes, microns)
