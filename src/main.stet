@@ -12,10 +12,12 @@ import ./sweep
 import ./table_file { Unreadable }
 
 // Finds the stack with the fewest shims for any thickness. All numbers are whole microns.
+// A query takes a tolerance from --under N, --over N and --within N.
 type Command =
   // make a table for these shim sizes
   | compile(sizes: SizeList, CompileOptions)
-  // answer these, or those on standard input
+  // answer these, or those on standard input.
+  // 800+5-10 has its own tolerance: at most 5 over and 10 under
   | query(file: cli.File, thicknesses: List<Text>, QueryOptions)
   // describe a table
   | show(file: cli.File)
@@ -182,7 +184,7 @@ fn for_each_request(operands: [Text], tolerance: Tolerance, handle: fn(Request) 
 }
 
 fn parse_request(word: Str, tolerance: Tolerance) -> Request {
-  Request { microns: parse_microns(word), tolerance }
+  requests.parse(word, tolerance) else fail bad_word(word)
 }
 
 fn QueryOptions.tolerance(self) -> Tolerance {
@@ -192,16 +194,15 @@ fn QueryOptions.tolerance(self) -> Tolerance {
 
 fn last_value(values: [cli.AnyText]) -> Nat? {
   var last: Nat? = none
-  for value in values { last = parse_microns(value.text()) }
+  for value in values {
+    last = requests.parse_microns(value.text()) else fail bad_word(value.text())
+  }
+
   last
 }
 
-fn parse_microns(word: Str) -> Nat {
-  claim succeeds == (word.size > 0 and every digit in word.bytes { '0' <= digit <= '9' })
-  claim if succeeds { result.value() == value_of_digits(word, 10) }
-
-  Nat.parse_decimal(word, max_digits: system.no_limit)
-    else fail Stopped { message: "\"{word}\" isn't a whole number of microns" }
+fn bad_word(word: Str) -> Stopped {
+  Stopped { message: "\"{word}\" isn't a whole number of microns" }
 }
 
 fn load(file: cli.File) -> Table {

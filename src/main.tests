@@ -169,6 +169,68 @@ test "an option's bad value is quoted before any answer, even if it's overridden
   })
 }
 
+test "a thickness's own tolerance replaces the options, for it alone" with scenarios {
+  input = "425 375\n450+50-50 460+60-60\n810+0-0\n775+25-0\n"
+  with_room(() => {
+    expect run_command("query room --under 25", input: input) == CommandResult {
+      exit_code: 1,
+      stdout: """
+        425: 1 piece, 1 x 400, makes 400, 25 under
+        375: 5 pieces, 5 x 75
+        450: 1 piece, 1 x 400, makes 400, 50 under
+        460: 1 piece, 1 x 500, makes 500, 40 over
+        810: impossible, nearest are 800 and 825
+        775: 2 pieces, 2 x 400, makes 800, 25 over
+
+        """,
+    }
+
+    expect run_command("query room --under 25 425+0-0 425").stdout
+      == "425: 6 pieces, 5 x 75 + 1 x 50\n425: 1 piece, 1 x 400, makes 400, 25 under\n"
+  })
+}
+
+test "a tolerance may have any number of digits" with scenarios {
+  base = "10000000000000000000"
+  wide = "1000000000000000000000000000000"
+  plates = "20000000000000000000"
+  over = "{plates}4 pieces, {plates}1 x 500 + 3 x 400, makes {base}1700, 25 over"
+  words = "{base}1675+30-80 {base}1675+{wide}-0 {base}1675+0-{base}0400 {base}0010+5-5 7+0-{wide}"
+  with_room(() => {
+    expect run_command("query room {words}") == CommandResult {
+      exit_code: 1,
+      stdout: """
+        {base}1675: {over}
+        {base}1675: {over}
+        {base}1675: 3 pieces, 3 x 500, makes 1500, {base}0175 under
+        {base}0010: impossible from {base}0005 to {base}0015, nearest are {base}0000 and {base}0025
+        7: 0 pieces, makes 0, 7 under
+
+        """,
+    }
+  })
+}
+
+test "a query stops at a tolerance that isn't a plus part and then a minus part" with scenarios {
+  word = each(
+    "800+5",
+    "800-810",
+    "800-10+5",
+    "800+-5",
+    "800+5-",
+    "+5-10",
+    "800+5-10-1",
+    "800+5+1-10",
+    "800+2.5-1",
+  )
+  with_room(() => {
+    expect run_command("query room 790+10-0 {word} 500") == CommandResult {
+      ..stopped("\"{word}\" isn't a whole number of microns"),
+      stdout: "790: 2 pieces, 2 x 400, makes 800, 10 over\n",
+    }
+  })
+}
+
 fn models_line_within(
   sizes: [ShimSize],
   best: [List<Size>?],
@@ -202,8 +264,11 @@ test "the whole output matches the model's, with a tolerance" (
 ) with scenarios {
   sizes = model.thickest_first(model.widened(given))
   best = model.best_stacks(sizes, 3400)
-  words = asked.map(microns => "{microns}")
-  lines = asked.map(microns => models_line_within(sizes, best, microns, under, over))
+  words = asked.flat_map(microns => ["{microns}", "{microns}+{under}-{over}"])
+  lines = asked.flat_map(microns => [
+    models_line_within(sizes, best, microns, under, over),
+    models_line_within(sizes, best, microns, over, under),
+  ])
   scenarios.run(main, autostart: false, () => {
     expect run_command("compile {given.map(size => "{size}").join(" ")} --out table").exit_code == 0
     expect run_command("query table --under {under} --over {over}", input: words.join("\n"))

@@ -1,5 +1,6 @@
 // What a query asks for: a thickness, and how far from it a stack may be. All of it is in microns.
 import big { Nat }
+import system
 
 pub data Tolerance { under: Nat, over: Nat }
 
@@ -16,3 +17,26 @@ pub fn Request.is_exact(self) -> Bool { @tolerance.under.is_zero() and @toleranc
 pub fn Request.low(self) -> Nat { @microns.checked_sub(@tolerance.under) else Nat.zero() }
 
 pub fn Request.high(self) -> Nat { @microns.add(@tolerance.over) }
+
+// Reads `800`, which gets the given tolerance, or `800+5-10`, which has its own.
+pub fn parse(word: Str, tolerance: Tolerance) -> Request? {
+  (thickness, rest) = word.cut('+')
+  microns = try parse_microns(thickness)
+  sides = rest else return Request { microns, tolerance }
+  (over, under) = sides.cut('-')
+  Request {
+    microns,
+    tolerance: Tolerance { under: try parse_microns(try under), over: try parse_microns(over) },
+  }
+}
+
+pub fn parse_microns(word: Str) -> Nat? {
+  claim (result is not none) == is_digits(word)
+  claim if result is some(microns) { microns.value() == value_of_digits(word, 10) }
+
+  Nat.parse_decimal(word, max_digits: system.no_limit)
+}
+
+pub spec fn is_digits(word: [u8]) -> Bool {
+  word.size > 0 and every digit in word { '0' <= digit <= '9' }
+}

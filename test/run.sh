@@ -57,3 +57,9 @@ expect_text err 'no such file or folder'
 
 expect_exit 0 "$PROGRAM" --help
 expect_text out usage
+
+# The help shows both ways to give a tolerance.
+for command in "" query; do
+  expect_exit 0 "$PROGRAM" $command --help
+  for way in '--under N' '--over N' '--within N' 800+5-10; do expect_text out "$way"; done
+done
