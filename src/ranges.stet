@@ -110,11 +110,10 @@ fn Table.pieces_unless_spare(self, steps: Size, extra: Size) -> Size? {
 
   if not @is_possible(left) { return none }
   while left > 0 {
-    size = @sizes.in_steps.get(@choices.at(left) - 1) else fail BadChoice {}
-    if size > left { fail BadChoice {} }
-    if size <= extra { return none }
-    left -= size
-    pieces += 1
+    position = @choices.at(left) - 1
+    if not (0 <= position < @sizes.in_steps.size) { fail BadChoice {} }
+    if @sizes.in_steps[position] <= extra { return none }
+    pieces += @take_run(position, edit left)
   }
 
   pieces
