@@ -1,7 +1,7 @@
 // What the command prints. Every thickness is in microns, unless it's said to be in steps.
 import big { Nat }
 import ./requests { Request }
-import ./stacks { Answer, Layer, Table, TooLarge, max_choices, max_steps }
+import ./stacks { Answer, Layer, Nearest, Table, TooLarge, max_choices, max_steps }
 
 pub fn summary(compiled: Table) -> Text {
   sizes = compiled.sizes
@@ -76,9 +76,11 @@ pub fn answer_line(request: Request, answer: Answer) -> Text {
       if not request.is_exact() { line.add(miss(request.microns, height(layers))) }
       line
     }
-    :impossible(nearest) => {
-      range = if request.is_exact() { "" } else { " from {request.low()} to {request.high()}" }
-      "{request.microns}: impossible{range}, nearest are {nearest.below} and {nearest.above}"
+    :impossible(Nearest { below, above }) => if request.is_exact() {
+      "{request.microns}: impossible, nearest are {below} and {above}"
+    } else {
+      range = "from {request.low()} to {request.high()}"
+      "{request.microns}: impossible {range}, nearest are {below} and {above}"
     }
   }
 }

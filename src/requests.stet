@@ -20,12 +20,11 @@ pub fn Request.high(self) -> Nat { @microns.add(@tolerance.over) }
 
 // Reads `800`, which gets the given tolerance, or `800+5-10`, which has its own.
 pub fn parse(word: Str, tolerance: Tolerance) -> Request? {
-  (thickness, rest) = word.cut('+')
-  microns = try parse_microns(thickness)
-  sides = rest else return Request { microns, tolerance }
-  (over, under) = sides.cut('-')
+  if parse_microns(word) is some(microns) { return Request { microns, tolerance } }
+  (thickness, sides) = word.cut('+')
+  (over, under) = (try sides).cut('-')
   Request {
-    microns,
+    microns: try parse_microns(thickness),
     tolerance: Tolerance { under: try parse_microns(try under), over: try parse_microns(over) },
   }
 }

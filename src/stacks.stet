@@ -305,6 +305,11 @@ fn Table.thickest(self) -> ShimSize { @sizes.in_steps[0] }
 fn divide(number: Nat, divisor: ShimSize) -> (Nat, Size) {
   claim result.0.value() * divisor + result.1 == number.value() and result.1 < divisor
 
+  // Most thicknesses fit in a word, where dividing is much quicker.
+  if number.to_u64() is some(word) {
+    return (Nat.from_u64(word / u64(divisor)), Size(word % u64(divisor)))
+  }
+
   division = number.div_rem(nat(divisor)) else panic("a size is never 0")
   (division.quotient, small(division.remainder))
 }
