@@ -140,8 +140,9 @@ fn query(file: cli.File, thicknesses: [Text], tolerance: Tolerance) -> Bool {
   }
 
   // The operands are taken in order, and each thickness gets its line before the next is read.
-  claim before parse_request(word, _) {
-    Console.print.calls.size == parse_request.calls.size
+  claim before parse_request(word, fallback) {
+    fallback == tolerance
+      and Console.print.calls.size == parse_request.calls.size
       and if thicknesses.size > 0 { thicknesses.get(parse_request.calls.size) == word }
   }
 
@@ -184,6 +185,9 @@ fn for_each_request(operands: [Text], tolerance: Tolerance, handle: fn(Request) 
 }
 
 fn parse_request(word: Str, tolerance: Tolerance) -> Request {
+  claim succeeds == (requests.parse(word, tolerance) is not none)
+  claim if succeeds { requests.parse(word, tolerance) == result }
+
   requests.parse(word, tolerance) else fail bad_word(word)
 }
 

@@ -231,3 +231,16 @@ pub proof fn adding_shims(sizes: [ShimSize], thickness: Int, position: Int, coun
     adding_a_shim(sizes, thickness + (count - 1) * sizes[position], position)
   }
 }
+
+pub proof fn joining_stacks(sizes: [ShimSize], lower: Int, upper: Int) {
+  decreases upper
+  claim if fewest(sizes, lower) is some(under) and fewest(sizes, upper) is some(over) {
+    fewest(sizes, lower + upper) is some(pieces) and pieces <= under + over
+  }
+
+  if upper > 0 and fewest(sizes, upper) is not none {
+    top = best_position(sizes, upper, sizes.size)
+    joining_stacks(sizes, lower, upper - sizes[top])
+    adding_a_shim(sizes, lower + upper - sizes[top], top)
+  }
+}

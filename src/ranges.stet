@@ -5,7 +5,16 @@
 // shims. So however wide the range is, only its first row is searched.
 part of stacks
 
-// A possible thickness in the range.
+// The part of a range that's searched. Its microns count from the range's low end, so the search
+// needs no big numbers.
+data Window {
+  first: Size,  // the thinnest to try, in steps, less any thickest plates that repeat
+  start: Int,   // the same thickness, in microns
+  aim: Int,
+  end: Int,
+}
+
+// A possible thickness in the window.
 data Candidate {
   steps: Size,
   pieces: Size,
@@ -63,29 +72,57 @@ pub fn Table.answer_within(self, request: Request) -> Answer {
 
 // Returns none if nothing in the range can be made.
 fn Table.best_thickness(self, request: Request) -> Nat? {
+  claim if succeeds and result is some(made) { request.allows(made.value()) }
+  claim if @is_genuine() {
+    succeeds and match result {
+      some(made) => has_best_pile(@sizes, request, made.value())
+      none => is_impossible_within(@sizes, request)
+    }
+  }
+
+  (plates, window) = @window(request)
+  best = @best_candidate(window)
+  proof window_decides(self, request, plates.value(), window, best)
+  @in_microns(plates, (try best).steps)
+}
+
+// Splits a range's first row into some thickest plates, and a window on the table.
+fn Table.window(self, request: Request) -> (Nat, Window) {
+  claim @is_window_on(request, result.0.value(), result.1)
+
   low = request.low()
   step = @sizes.step
   (steps, leftover) = divide(low.add(nat(step - 1)), step)
   (plates, first) = @take_off_repeats(steps)
 
-  // These are in microns above the low end, so the search needs no big numbers. An aim beyond the
-  // row ranks its thicknesses just as one at its end does.
+  // An aim beyond the row ranks its thicknesses just as one at its end does.
   row = @thickest() * step
-  start = step - 1 - leftover
   aim = rise_up_to(row, low, request.microns)
-  end = rise_up_to(row - 1, low, request.high())
-  best = try @best_candidate(first, start, aim, end)
-  @in_microns(plates, best.steps)
+  end = rise_up_to(row, low, request.high())
+  (plates, Window { first, start: step - 1 - leftover, aim, end })
 }
 
-// Tries each thickness from `first` steps, which is `start` microns, up to `end` microns.
-fn Table.best_candidate(self, first: Size, start: Int, aim: Int, end: Int) -> Candidate? {
+fn Table.best_candidate(self, window: Window) -> Candidate? {
+  proved require @can_search(window)
+  claim if succeeds and result is some(best) { @is_in(window, best.steps) }
+  claim if @is_genuine() { succeeds and @has_searched(window, result) }
+
   var best: Candidate? = none
   for extra in 0..@thickest() {
-    microns = start + extra * @sizes.step
-    if microns > end { break }
-    pieces = @pieces_unless_spare(first + extra, extra) else continue
-    candidate = Candidate { steps: first + extra, pieces, distance: (microns - aim).abs() }
+    invariant if best is some(leader) {
+      @is_in(window, leader.steps) and leader.steps < window.first + extra
+    }
+
+    invariant if @is_genuine() {
+      @is_true_of(window, best)
+        and every tried in window.first..window.first + extra { @is_no_better(window, tried, best) }
+    }
+
+    steps = window.first + extra
+    microns = window.start + extra * @sizes.step
+    if microns > window.end { break }
+    pieces = @pieces_unless_spare(steps, extra) else continue
+    candidate = Candidate { steps, pieces, distance: (microns - window.aim).abs() }
 
     // The thinner came first, so it wins a tie.
     if best is some(other) and not candidate.beats(other) { continue }
@@ -102,18 +139,35 @@ fn Candidate.beats(self, other: Candidate) -> Bool {
 // Counts the pieces in a thickness's best stack. Returns none if it's impossible, or as soon as it
 // meets a shim of at most `extra` steps, which saves counting long runs of thin ones.
 fn Table.pieces_unless_spare(self, steps: Size, extra: Size) -> Size? {
+  proved require steps < @repeat_point + @thickest()
+  claim if @is_genuine() {
+    succeeds and match result {
+      some(pieces) => @fewest(steps) == pieces
+      none => @fewest(steps) is none or @can_spare(steps, extra)
+    }
+  }
+
   var left = steps, pieces: Size = 0
   if left >= @repeat_point {
+    proof one_plate_comes_off(self, steps)
     left -= @thickest()
     pieces = 1
   }
 
   if not @is_possible(left) { return none }
   while left > 0 {
+    decreases left
+    invariant left < @repeat_point and pieces <= steps - left
+    invariant if @is_genuine() { @is_partway(steps, left, pieces) }
+
     position = @choices.at(left) - 1
     if not (0 <= position < @sizes.in_steps.size) { fail BadChoice {} }
+    proof top_can_come_off(self, steps, left, pieces, position)
     if @sizes.in_steps[position] <= extra { return none }
-    pieces += @take_run(position, edit left)
+    spec taken = steps - left
+    count = @take_run(position, edit left)
+    proof optimum.adding_shims(@sizes.in_steps, taken, position, count)
+    pieces += count
   }
 
   pieces
@@ -121,6 +175,9 @@ fn Table.pieces_unless_spare(self, steps: Size, extra: Size) -> Size? {
 
 // How far `high` is above `low`, or the limit if that's less.
 fn rise_up_to(limit: Int, low: Nat, high: Nat) -> Int {
+  proved require limit >= 0, low.value() <= high.value()
+  claim result == min(high.value() - low.value(), limit)
+
   rise = high.checked_sub(low) else panic("the low end is never above the rest of its range")
   if rise.to_u64() is some(microns) and microns < u64(limit) { Int(microns) } else { limit }
 }

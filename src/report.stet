@@ -24,16 +24,8 @@ pub fn refusal(excess: TooLarge) -> Text {
 pub spec fn spelled(request: Request, answer: Answer) -> [u8] {
   microns = request.microns.value()
   match answer {
-    :stack(layers) => {
-      pieces = stacks.total_pieces(layers)
-      noun = if pieces == 1 { " piece" } else { " pieces" }
-      decimal(microns)
-        + ": "
-        + decimal(pieces)
-        + noun
-        + spelled_layers(layers)
-        + spelled_miss(microns, stacks.total_microns(layers))
-    }
+    :stack(layers) =>
+      spelled_stack(microns, layers) + spelled_miss(microns, stacks.total_microns(layers))
     :impossible(nearest) => decimal(microns)
       + ": impossible"
       + spelled_range(microns, request.tolerance.under.value(), request.tolerance.over.value())
@@ -42,6 +34,12 @@ pub spec fn spelled(request: Request, answer: Answer) -> [u8] {
       + " and "
       + decimal(nearest.above.value())
   }
+}
+
+spec fn spelled_stack(microns: Int, layers: [Layer]) -> [u8] {
+  pieces = stacks.total_pieces(layers)
+  noun = if pieces == 1 { " piece" } else { " pieces" }
+  signed_decimal(microns) + ": " + decimal(pieces) + noun + spelled_layers(layers)
 }
 
 spec fn spelled_miss(microns: Int, made: Int) -> [u8] {
@@ -66,7 +64,10 @@ spec fn spelled_layers(layers: [Layer]) -> [u8] {
 }
 
 pub fn answer_line(request: Request, answer: Answer) -> Text {
-  proved require if answer is :stack(layers) { request.allows(stacks.total_microns(layers)) }
+  proved require if answer is :stack(layers) {
+    request.allows(stacks.total_microns(layers)) and every layer in layers { layer.microns > 0 }
+  }
+
   claim result == spelled(request, answer)
   claim never panics except ["deep recursion"]  // big recurses, on halves of its numbers.
 
@@ -87,13 +88,17 @@ pub fn answer_line(request: Request, answer: Answer) -> Text {
 
 // Says what a stack makes and how far off that is, unless it's exact.
 fn miss(microns: Nat, made: Nat) -> Text {
-  if made == microns { return "" }
+  claim result == spelled_miss(microns.value(), made.value())
+
+  if made.compare(microns) == 0 { return "" }
   if microns.checked_sub(made) is some(under) { return ", makes {made}, {under} under" }
   over = made.checked_sub(microns) else panic("it's neither exact nor under")
   ", makes {made}, {over} over"
 }
 
 fn stack_line(microns: Nat, layers: [Layer]) -> Text {
+  claim result == spelled_stack(microns.value(), layers)
+
   var pieces = Nat.zero()
   for i, layer in layers {
     invariant pieces.value() == stacks.total_pieces(layers[..i])
@@ -115,8 +120,13 @@ fn stack_line(microns: Nat, layers: [Layer]) -> Text {
 }
 
 fn height(layers: [Layer]) -> Nat {
+  proved require every layer in layers { layer.microns > 0 }
+  claim result.value() == stacks.total_microns(layers)
+
   var microns = Nat.zero()
-  for layer in layers {
+  for i, layer in layers {
+    invariant microns.value() == stacks.total_microns(layers[..i])
+
     microns = microns.add(layer.count.mul(Nat.from_u64(u64(layer.microns))))
   }
 

@@ -30,8 +30,8 @@ proof fn no_pile_beats_fewest(sizes: Sizes, shims: [Int]) {
 spec fn best_pile(sizes: Sizes, steps: Int) -> Pile {
   decreases steps
   claim result.is_from(sizes)
-  claim if optimum.fewest(sizes.in_steps, steps) is not none {
-    result.shims.sum() == steps * sizes.step
+  claim if optimum.fewest(sizes.in_steps, steps) is some(pieces) {
+    result.shims.sum() == steps * sizes.step and result.shims.size == pieces
   }
 
   if steps <= 0 or optimum.fewest(sizes.in_steps, steps) is none { return Pile { shims: [] } }
