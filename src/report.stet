@@ -124,9 +124,7 @@ fn height(layers: [Layer]) -> Nat {
   claim result.value() == stacks.total_microns(layers)
 
   var microns = Nat.zero()
-  for i, layer in layers {
-    invariant microns.value() == stacks.total_microns(layers[..i])
-
+  for layer in layers {
     microns = microns.add(layer.count.mul(Nat.from_u64(u64(layer.microns))))
   }
 

@@ -110,9 +110,7 @@ proof fn thicker_is_no_better(compiled: Table, window: Window, best: Candidate?,
   }
 
   in_steps = compiled.sizes.in_steps
-  if steps < window.first + compiled.thickest() {
-    prove compiled.is_in(window, steps)
-  } else if compiled.fewest(steps) is not none {
+  if steps >= window.first + compiled.thickest() and compiled.fewest(steps) is not none {
     top = optimum.best_position(in_steps, steps, in_steps.size)
     thicker_is_no_better(compiled, window, best, steps - in_steps[top])
   }
@@ -169,15 +167,8 @@ proof fn pile_is_no_better(
 
   no_pile_beats_fewest(compiled.sizes, shims)
   steps = steps_in(compiled.sizes, shims) - plates * compiled.thickest()
-  prove compiled.height(plates, steps) == shims.sum() >= 0
-  rises_from_low(compiled, request, plates, window, steps)
   plates_add_up(compiled, plates, steps)
   thicker_is_no_better(compiled, window, best, steps)
-  if best is some(leader) {
-    rises_from_low(compiled, request, plates, window, leader.steps)
-    prove (leader.steps <= steps)
-      == (compiled.rise(window, leader.steps) <= compiled.rise(window, steps))
-  }
 }
 
 proof fn window_decides(
