@@ -18,16 +18,16 @@ My *range* is the thickness that I asked for, with its tolerance on each side. I
 
 ## Other rules
 - A table has no quantities, so a stack may use any number of each size.
-- Of two stacks with equally few pieces that are equally near, the answer is the thinner. If they're of one thickness, it is the one with more of the thickest size in which they differ.
+- Of two stacks of one thickness with equally few pieces, the answer is the one with more of the thickest size in which they differ.
 - 0 is a possible thickness, made of no shims. So it's the lower neighbor of anything thinner than the thinnest shim.
 - The order of the sizes doesn't matter, and nor does naming one twice.
 - Sizes that break both limits get only the message about the thickest size.
 - A refusal of sizes writes nothing to standard output. Refusing a pair takes under 200 MB of memory.
-- A thickness is plain digits, with no sign, comma or unit, and so is each side of a tolerance. A thickness's own tolerance has both parts, plus first, so `800+5`, `800-810` and `800-10+5` are bad words.
+- A thickness is plain digits, with no sign, comma or unit, unless it carries a whole tolerance. So `800+5`, `800-810` and `800-10+5` are bad words.
 - A query stops at the first bad word, after answering those before it. But an unknown option, such as `-x`, is refused before any answer.
 - An option's value that isn't plain digits is quoted and refused before any answer, even if another option overrides it.
 - If an option is given twice, its last value counts.
-- With the inch sizes, one query takes well under a second, however wide its tolerance. A query with no tolerance searches no range.
+- With the inch sizes, one query takes well under a second, however wide its tolerance.
 - A query reports lost output when it ends, and doesn't stop early for it.
 - A table comes from someone I trust, so it has to show damage, but not forgery.
 - `compile` replaces the file at `--out`, whether or not it's a table. If it's interrupted, the file is the old one or the new one.

@@ -19,12 +19,41 @@ Build it with `stet build -o tmp/shims`. Then:
 
 | Exit code | Meaning |
 |-|-|
-| 0 | Done, and every thickness was possible |
-| 1 | At least one thickness was impossible |
+| 0 | Done, and every thickness got a stack |
+| 1 | At least one line says "impossible" |
 | 2 | A number or a file couldn't be used, or the sizes break a limit |
 | 101 | The output couldn't be written, whatever else went wrong |
 | 102 | The system refused the memory for the table |
 | 141 | The output's reader closed the pipe, as `head` does |
+
+## Tolerances
+A tolerance says how many microns under the thickness a stack may be, and how many over. Each side is plain digits, however many. There are two ways to give one:
+- `--under N`, `--over N` and `--within N` apply to every thickness. `--within` sets both sides, but `--under` or `--over` wins for its own. A side that nothing sets is 0.
+- A thickness may carry its own, which replaces the options for it alone. `800+5-10` is 800, at most 5 over and 10 under. Both parts are needed, plus first.
+
+For example:
+
+    $ tmp/shims query tmp/room.shims --within 25 810 800 25
+    810: 2 pieces, 2 x 400, makes 800, 10 under
+    800: 2 pieces, 2 x 400
+    25: 0 pieces, makes 0, 25 under
+    $ tmp/shims query tmp/room.shims 810+14-9 1275+1000000000000-0
+    810: impossible from 801 to 824, nearest are 800 and 825
+    1275: 3 pieces, 1 x 500 + 2 x 400, makes 1300, 25 over
+
+The range includes both ends, and stops at 0. Of its stacks, you get the one with the fewest pieces, even if a longer one would be exact. Of those, you get the nearest, and of two equally near, the thinner.
+
+### Which sizes make a wide tolerance slow
+Those that make a large table, as thick sizes that nearly match do. One thickness with a wide tolerance can take about 15 seconds for each billion choices in the table's summary. A tolerance of a few microns is quick with any table.
+
+| Sizes | Choices | One wide tolerance |
+|-|-|-|
+| Sixteen inch sizes, from 25 to 25,400 | 26,804 | under 1 ms |
+| 1, 2 and 10,000,000 | 10 million | 0.2 s |
+| 25,399 and 25,400 | 645 million | 4 s |
+| 5,994 and 667,336 | 1 billion | 10 to 15 s |
+
+Large numbers only add the time to read and print them, which is 0.05 s for 100,000 digits, and a second or two for a million.
 
 ## Limits
 `compile` refuses sizes whose table wouldn't be small, and leaves any file at `--out` as it was.
@@ -43,8 +72,9 @@ A table that's already saved opens and answers, however large it is.
 - Shortest paths over the remainders of the thickest plate find the *repeat point*. From there on, each best stack is an earlier one with one more thickest plate (src/remainders.stet).
 - A vectorized sweep finds a *choice* for each step below that point, which is the top shim of its best stack (src/sweep.stet). The choices are packed as bit planes (src/choices.stet), and saved with a checksum (src/table_file.stet).
 - A query takes off thickest plates by one division, and follows the choices down to 0 (src/stacks.stet).
+- With a tolerance, it first counts the pieces for each step within one thickest plate of the range's low end. Any thicker stack could spare a shim (src/ranges.stet).
 
-Sixteen inch sizes from 25 to 25,400 make a table of 17 KB, which answers two million queries a second. Thick sizes that nearly match are the worst case: 25,399 and 25,400 take about a second to compile, and 161 MB. Compiling or reading a table needs twice its size in memory, and compiling also needs 8 bytes for each step of the thickest plate.
+Sixteen inch sizes from 25 to 25,400 make a table of 17 KB, which answers two million exact queries a second. Thick sizes that nearly match are the worst case: 25,399 and 25,400 take about a second to compile, and 161 MB. Compiling or reading a table needs twice its size in memory, and compiling also needs 8 bytes for each step of the thickest plate.
 
 ## What's proved
 For any sizes (see `compile` in src/stacks.stet and src/main.stet):
@@ -54,35 +84,36 @@ For any sizes (see `compile` in src/stacks.stet and src/main.stet):
 - The best stacks repeat from the table's repeat point, and from no earlier one. The table ends there, rounded up to a block of 64 choices, and a choice takes only the bits that it takes to count the sizes.
 - The bytes that the command saves read back as the same table, for just the sizes that were given.
 
-For any such table, and any thickness (see `is_right` in src/stacks.stet):
+For any such table, any thickness and any tolerance, including none (see `is_right_within` in src/ranges.stet):
 - There's an answer.
-- A stack uses only the given sizes and adds up exactly, and no combination of them does so with fewer pieces.
-- Of the stacks with that few pieces, it has the most of the thickest size, then the most of the next, and so on. Its layers come thickest first, with none empty and no size named twice.
-- A thickness is called impossible only if no combination makes it. Both of its neighbors can be made, and nothing between them can.
+- A stack uses only the given sizes, and is in the range. No combination in the range has fewer pieces, none with as few is nearer, and none that's also as near is thinner.
+- Of the stacks of its thickness with that few pieces, it has the most of the thickest size, then the most of the next, and so on. Its layers come thickest first, with none empty and no size named twice.
+- A thickness is called impossible only if no combination is in its range. Both of its neighbors can be made, and nothing between them can.
 
-For the query command (see `query` in src/main.stet, and `spelled` in src/report.stet):
-- A word is taken as a thickness just when it's plain digits, however many, and it's read exactly.
-- Each thickness gets one line before the next is taken. Operands are taken in order, and a query that finishes has left none out. A query with operands is refused only if the file or a word can't be used.
-- The line has that thickness and its answer: the true count of pieces and every layer, or else both neighbors.
+For the query command (see `query` in src/main.stet, `parse` in src/requests.stet, and `spelled` in src/report.stet):
+- A word is taken as a thickness just when it's plain digits, however many, or three such numbers in the form `800+5-10`. It's read exactly, and only the plain form gets the options' tolerance. Working that out from the options is only tested.
+- Each thickness gets one line before the next is taken. Operands are taken in order, and a query that finishes has left none out. Once its options are accepted, a query with operands is refused only if the file or a word can't be used.
+- The line has that thickness and its answer. For a stack, that's the true count of pieces and every layer, and unless they add up to the thickness, their true sum and how far off it is. Otherwise it's both neighbors, and the range's ends if there's a tolerance.
 
 For every command (see `main` in src/main.stet):
 - It can't panic.
 - It exits with 0 only if it finished and no thickness was impossible, and with 1 only if it finished and one was.
 - If an answer or a summary couldn't be written, it exits with 101, unless a closed pipe has already ended it.
 
-A file is refused unless its checksum matches. Even if it was forged with a good checksum, a lookup ends, and a stack adds up exactly from the file's sizes. But a forged file may give a longer stack, wrongly say "impossible", or offer a neighbor that can't be made.
+A file is refused unless its checksum matches. Even if it was forged with a good checksum, a lookup ends, and a stack is made of the file's sizes, is in the range and adds up to what its line says. But a forged file may give a stack that isn't the best, wrongly say "impossible", or offer a neighbor that can't be made.
 
 The proofs assume that there's enough memory and stack, and rely on the claims of Stet's own libraries, such as the one for big numbers.
 
 ## What's checked or tested
 Each compile also checks that the stacks repeat for one thickest plate past the repeat point. It's proved that this check passes.
 
-A claim can itself be wrong, so the tests compare the repeat point, the answers and the whole output with a slow model (src/model.tests), on generated sizes. They compare the answers for every set of sizes up to 10 too.
+A claim can itself be wrong, so the tests compare the repeat point, the answers and the whole output with a slow model (src/model.tests), on generated sizes and tolerances. They compare exact answers for every set of sizes up to 10 too, and ranges for every set up to 6 steps.
 
 These are only tested:
 - That damage changes the checksum. It's a CRC-32, so about one in four billion random changes would pass.
 - That the files read and written are the ones that were named, that `--out` gets nothing but the table, and that a crash or a second command during a save leaves a whole table.
-- Reading the command line, and that every word of standard input is taken, in order.
+- Reading the command line, which includes which option wins and refusing a bad value, and that every word of standard input is taken, in order.
 - That a table that was saved before there were limits, and that breaks them, still opens and answers.
 - That the same sizes in another order, or with repeats, give the very same file.
+- That a wide tolerance is quick with the inch sizes. The times above were measured by hand.
 - The summary that `compile` and `show` print, the messages, and that a refusal exits with 2. A refusal of sizes is also tested to print nothing else.
