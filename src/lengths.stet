@@ -11,6 +11,44 @@ pub table Unit | suffix: Str | microns: u64 {
 // A tick is a micron, divided by 10 for each place. So 8128 ticks with one place are 812.8 microns.
 pub data Length { ticks: Nat, places: Size }
 
+pub type Rounding = down | up | nearest  // To the nearest, a half goes up.
+
+pub spec fn ticks_per_micron(places: Int) -> Int { Int(10).power(places) }
+
+pub spec fn rounded(ticks: Int, places: Int, rounding: Rounding) -> Int {
+  micron = ticks_per_micron(places)
+  match rounding {
+    :down => ticks / micron
+    :up => (ticks + micron - 1) / micron
+    :nearest => (2 * ticks + micron) / (2 * micron)
+  }
+}
+
+// Returns the same length in ticks that are at least as fine.
+pub fn Length.ticks_at(take self, places: Size) -> Nat {
+  proved require places >= @places
+
+  if places == @places { take @ticks } else { @ticks.mul(one_micron(places - @places)) }
+}
+
+pub fn to_microns(take ticks: Nat, places: Size, rounding: Rounding) -> Nat {
+  claim result.value() == rounded(old ticks.value(), places, rounding)
+
+  if places == 0 { return ticks }
+
+  micron = one_micron(places)
+  division = ticks.div_rem(micron) else panic("a power of 10 is never 0")
+  goes_up = match rounding {
+    :down => false
+    :up => not division.remainder.is_zero()
+    :nearest => division.remainder.add(division.remainder).compare(micron) >= 0
+  }
+
+  if goes_up { division.quotient.add(Nat.from_u64(1)) } else { division.quotient }
+}
+
+fn one_micron(places: Size) -> Nat { Nat.from_u64(10).pow(places) }
+
 // Returns what comes before a word's unit, and the unit.
 pub fn split_unit(word: Str) -> (Str, Unit) {
   if word.strip_suffix(Unit.millimeter.suffix) is some(rest) { return (rest, :millimeter) }

@@ -25,3 +25,16 @@ test "a number has no sign, comma or exponent" {
     expect parse(word) is none
   }
 }
+
+table microns_from(ticks: u64, rounding: Rounding) -> u64 {
+  800       | _        => 8
+  801..=899 | :down    => 8
+  801..=849 | :nearest => 8
+  _         | _        => 9
+}
+
+test "ticks are rounded down, up, or to the nearest micron with a half going up" {
+  ticks = u64(each(800, 801, 849, 850, 899, 900))
+  rounding = each(Rounding.all)
+  expect to_microns(Nat.from_u64(ticks), 2, rounding).to_u64() == microns_from(ticks, rounding)
+}

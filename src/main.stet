@@ -3,6 +3,7 @@ import big { Nat }
 import cli
 import io
 import system
+import ./lengths { Length }
 import ./remainders
 import ./report
 import ./requests { Request, Tolerance }
@@ -192,12 +193,12 @@ fn parse_request(word: Str, tolerance: Tolerance) -> Request {
 }
 
 fn QueryOptions.tolerance(self) -> Tolerance {
-  within = last_value(@within) else Nat.zero()
+  within = last_value(@within) else Length { ticks: Nat.zero(), places: 0 }
   Tolerance { under: last_value(@under) else within, over: last_value(@over) else within }
 }
 
-fn last_value(values: [cli.AnyText]) -> Nat? {
-  var last: Nat? = none
+fn last_value(values: [cli.AnyText]) -> Length? {
+  var last: Length? = none
   for value in values {
     last = requests.parse_microns(value.text()) else fail bad_word(value.text())
   }

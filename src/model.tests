@@ -74,11 +74,28 @@ pub fn thickest_first(sizes: [ShimSize]) -> List<ShimSize> {
 }
 
 // Returns the thickness to make, by trying every one in the range. `best` is from `best_stacks`.
-pub fn best_in_range(best: [List<Size>?], microns: Size, under: Size, over: Size) -> Size? {
+// The thickness and its tolerance count parts of a micron.
+pub fn best_in_range(
+  best: [List<Size>?],
+  thickness: Size,
+  under: Size,
+  over: Size,
+  parts: Size = 1,
+) -> Size? {
   var ranks = List<(Int, Int, Size)>()
-  for made in max(microns - under, 0)..=microns + over {
-    if best[made] is some(counts) { ranks.push((counts.sum(), (made - microns).abs(), made)) }
+  for made in max(thickness - under, 0) / parts..=(thickness + over) / parts {
+    if thickness - under <= made * parts <= thickness + over and best[made] is some(counts) {
+      ranks.push((counts.sum(), (made * parts - thickness).abs(), made))
+    }
   }
 
   (try ranks.min()).2
+}
+
+// Returns the possible microns on either side of an impossible thickness.
+pub fn neighbors(best: [List<Size>?], thickness: Size, parts: Size) -> (Size, Size) {
+  var below = thickness / parts, above = thickness / parts + 1
+  while best[below] is none { below -= 1 }
+  while best[above] is none { above += 1 }
+  (below, above)
 }

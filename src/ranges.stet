@@ -10,7 +10,7 @@ part of stacks
 data Window {
   first: Size,  // the thinnest to try, in steps, less any thickest plates that repeat
   start: Int,   // the same thickness, in microns
-  aim: Int,
+  aim: Int,     // in half microns
   end: Int,
 }
 
@@ -18,7 +18,7 @@ data Window {
 data Candidate {
   steps: Size,
   pieces: Size,
-  distance: Int,  // in microns
+  distance: Int,  // in half microns
 }
 
 // Rules 1 to 4 of NOTES.md, and the rules for ties. It knows nothing of steps, rows or tables.
@@ -26,15 +26,17 @@ pub spec fn is_right_within(answer: Answer, sizes: Sizes, request: Request) -> B
   match answer {
     :stack(layers) => is_right(answer, sizes, total_microns(layers))
       and is_best_within(sizes, request, total_microns(layers), total_pieces(layers))
-    :impossible(_) =>
-      is_right(answer, sizes, request.microns.value()) and is_impossible_within(sizes, request)
+    :impossible(Nearest { below, above }) => is_impossible_within(sizes, request)
+      and are_neighbors(sizes, below.value(), above.value())
+      and request.ticks_in(below.value()) < request.thickness.value()
+      and request.thickness.value() < request.ticks_in(above.value())
   }
 }
 
 spec fn is_best_within(sizes: Sizes, request: Request, made: Int, pieces: Int) -> Bool {
   request.allows(made) and every pile: Pile {
     if pile.is_from(sizes) and request.allows(pile.shims.sum()) {
-      is_as_good(request.microns.value(), made, pieces, pile.shims.sum(), pile.shims.size)
+      is_as_good(request, made, pieces, pile.shims.sum(), pile.shims.size)
     }
   }
 }
@@ -45,10 +47,19 @@ spec fn is_impossible_within(sizes: Sizes, request: Request) -> Bool {
   }
 }
 
-// The fewest pieces come first, then the nearest to the aim, and then the thinner.
-spec fn is_as_good(aim: Int, made: Int, pieces: Int, other: Int, other_pieces: Int) -> Bool {
+// The fewest pieces come first, then the nearest, and then the thinner.
+spec fn is_as_good(
+  request: Request,
+  made: Int,
+  pieces: Int,
+  other: Int,
+  other_pieces: Int,
+) -> Bool {
   if pieces != other_pieces { return pieces < other_pieces }
-  if (made - aim).abs() != (other - aim).abs() { return (made - aim).abs() < (other - aim).abs() }
+  if request.distance(made) != request.distance(other) {
+    return request.distance(made) < request.distance(other)
+  }
+
   made <= other
 }
 
@@ -63,11 +74,14 @@ pub fn Table.answer_within(self, request: Request) -> Answer {
   claim never panics except ["deep recursion"]  // big recurses, on halves of its numbers.
   claim terminates
 
-  if request.is_exact() { return @answer(request.microns) }
+  if request.is_exact() and request.places == 0 { return @answer(request.thickness) }
 
-  // If nothing in the range can be made, its neighbors are those of any thickness in it.
-  made = @best_thickness(request) else return @answer(request.microns)
-  @answer(made)
+  if @best_thickness(request) is some(made) { return @answer(made) }
+
+  // Nothing in the range can be made, so its neighbors are those of the thickness.
+  (steps, _) = divide(request.microns(:down), @sizes.step)
+  (plates, rest) = @take_off_repeats(steps)
+  :impossible(@neighbors(plates, rest))
 }
 
 // Returns none if nothing in the range can be made.
@@ -80,25 +94,28 @@ fn Table.best_thickness(self, request: Request) -> Nat? {
     }
   }
 
-  (plates, window) = @window(request)
+  (plates, window) = try @window(request)
   best = @best_candidate(window)
   proof window_decides(self, request, plates.value(), window, best)
   @in_microns(plates, (try best).steps)
 }
 
-// Splits a range's first row into some thickest plates, and a window on the table.
-fn Table.window(self, request: Request) -> (Nat, Window) {
-  claim @is_window_on(request, result.0.value(), result.1)
+// Splits a range's first row into some thickest plates, and a window on the table. Returns none if
+// the range has no whole micron in it.
+fn Table.window(self, request: Request) -> (Nat, Window)? {
+  claim if result is some((plates, window)) { @is_window_on(request, plates.value(), window) }
 
-  low = request.low()
+  // Stacks are whole microns, so rounding the ends inward loses none, and lets no other in.
+  low = request.low(:up)
   step = @sizes.step
+  row = @thickest() * step
+  end = try rise_up_to(row, low, request.high(:down))
+
+  // An aim outside the row ranks its thicknesses just as one at that end does.
+  aim = rise_up_to(2 * row, low.add(low), request.half_microns()) else 0
+
   (steps, leftover) = divide(low.add(nat(step - 1)), step)
   (plates, first) = @take_off_repeats(steps)
-
-  // An aim beyond the row ranks its thicknesses just as one at its end does.
-  row = @thickest() * step
-  aim = rise_up_to(row, low, request.microns)
-  end = rise_up_to(row, low, request.high())
   (plates, Window { first, start: step - 1 - leftover, aim, end })
 }
 
@@ -122,7 +139,7 @@ fn Table.best_candidate(self, window: Window) -> Candidate? {
     microns = window.start + extra * @sizes.step
     if microns > window.end { break }
     pieces = @pieces_unless_spare(steps, extra) else continue
-    candidate = Candidate { steps, pieces, distance: (microns - window.aim).abs() }
+    candidate = Candidate { steps, pieces, distance: (2 * microns - window.aim).abs() }
 
     // The thinner came first, so it wins a tie.
     if best is some(other) and not candidate.beats(other) { continue }
@@ -173,11 +190,12 @@ fn Table.pieces_unless_spare(self, steps: Size, extra: Size) -> Size? {
   pieces
 }
 
-// How far `high` is above `low`, or the limit if that's less.
-fn rise_up_to(limit: Int, low: Nat, high: Nat) -> Int {
-  proved require limit >= 0, low.value() <= high.value()
-  claim result == min(high.value() - low.value(), limit)
+// How far `high` is above `low`, or the limit if that's less. Returns none if it's below.
+fn rise_up_to(limit: Int, low: Nat, high: Nat) -> Int? {
+  proved require limit >= 0
+  claim (result is none) == (high.value() < low.value())
+  claim if result is some(rise) { rise == min(high.value() - low.value(), limit) }
 
-  rise = high.checked_sub(low) else panic("the low end is never above the rest of its range")
-  if rise.to_u64() is some(microns) and microns < u64(limit) { Int(microns) } else { limit }
+  rise = try high.checked_sub(low)
+  if rise.to_u64() is some(word) and word < u64(limit) { Int(word) } else { limit }
 }

@@ -1,5 +1,6 @@
 // What the command prints. Every thickness is in microns, unless it's said to be in steps.
 import big { Nat }
+import ./lengths { Length }
 import ./requests { Request }
 import ./stacks { Answer, Layer, Nearest, Table, TooLarge, max_choices, max_steps }
 
@@ -22,13 +23,10 @@ pub fn refusal(excess: TooLarge) -> Text {
 
 // An answer's line, in terms of the numbers that `stacks.is_right_within` judges.
 pub spec fn spelled(request: Request, answer: Answer) -> [u8] {
-  microns = request.microns.value()
-  match answer {
-    :stack(layers) =>
-      spelled_stack(microns, layers) + spelled_miss(microns, stacks.total_microns(layers))
-    :impossible(nearest) => decimal(microns)
-      + ": impossible"
-      + spelled_range(microns, request.tolerance.under.value(), request.tolerance.over.value())
+  spelled_heading(request) + match answer {
+    :stack(layers) => spelled_stack(layers) + spelled_miss(request, stacks.total_microns(layers))
+    :impossible(nearest) => ": impossible"
+      + spelled_range(request)
       + ", nearest are "
       + decimal(nearest.below.value())
       + " and "
@@ -36,21 +34,31 @@ pub spec fn spelled(request: Request, answer: Answer) -> [u8] {
   }
 }
 
-spec fn spelled_stack(microns: Int, layers: [Layer]) -> [u8] {
+spec fn spelled_heading(request: Request) -> [u8] {
+  spelled_microns(request, request.thickness.value())
+}
+
+spec fn spelled_stack(layers: [Layer]) -> [u8] {
   pieces = stacks.total_pieces(layers)
   noun = if pieces == 1 { " piece" } else { " pieces" }
-  signed_decimal(microns) + ": " + decimal(pieces) + noun + spelled_layers(layers)
+  ": " + decimal(pieces) + noun + spelled_layers(layers)
 }
 
-spec fn spelled_miss(microns: Int, made: Int) -> [u8] {
-  if made == microns { return [] }
-  side = if made < microns { " under" } else { " over" }
-  ", makes " + signed_decimal(made) + ", " + decimal((made - microns).abs()) + side
+spec fn spelled_miss(request: Request, made: Int) -> [u8] {
+  if request.distance(made) == 0 { return [] }
+  side = if request.ticks_in(made) < request.thickness.value() { " under" } else { " over" }
+  ", makes " + signed_decimal(made) + ", " + spelled_microns(request, request.distance(made)) + side
 }
 
-spec fn spelled_range(microns: Int, under: Int, over: Int) -> [u8] {
-  if under == 0 and over == 0 { return [] }
-  " from " + decimal(max(microns - under, 0)) + " to " + signed_decimal(microns + over)
+spec fn spelled_range(request: Request) -> [u8] {
+  if request.under.value() == 0 and request.over.value() == 0 { return [] }
+  low = max(request.thickness.value() - request.under.value(), 0)
+  high = request.thickness.value() + request.over.value()
+  " from " + spelled_microns(request, low) + " to " + spelled_microns(request, high)
+}
+
+spec fn spelled_microns(request: Request, ticks: Int) -> [u8] {
+  signed_decimal(lengths.rounded(ticks, request.places, :nearest))
 }
 
 spec fn spelled_layers(layers: [Layer]) -> [u8] {
@@ -71,33 +79,42 @@ pub fn answer_line(request: Request, answer: Answer) -> Text {
   claim result == spelled(request, answer)
   claim never panics except ["deep recursion"]  // big recurses, on halves of its numbers.
 
+  var line = "{request.microns(:nearest)}"
   match answer {
     :stack(layers) => {
-      var line = stack_line(request.microns, layers)
-      if not request.is_exact() { line.add(miss(request.microns, height(layers))) }
-      line
+      add_stack(edit line, layers)
+      if not request.is_exact() { line.add(miss(request, height(layers))) }
     }
-    :impossible(Nearest { below, above }) => if request.is_exact() {
-      "{request.microns}: impossible, nearest are {below} and {above}"
-    } else {
-      range = "from {request.low()} to {request.high()}"
-      "{request.microns}: impossible {range}, nearest are {below} and {above}"
+    :impossible(Nearest { below, above }) => {
+      line.add(": impossible")
+      if not request.is_exact() {
+        line.add(" from {request.low(:nearest)} to {request.high(:nearest)}")
+      }
+
+      line.add(", nearest are {below} and {above}")
     }
   }
+
+  line
 }
 
-// Says what a stack makes and how far off that is, unless it's exact.
-fn miss(microns: Nat, made: Nat) -> Text {
-  claim result == spelled_miss(microns.value(), made.value())
+// Says what a stack makes and how far off that is, unless it's exact. Even a miss that rounds to 0
+// is reported, or the line would say that the stack makes the thickness.
+fn miss(request: Request, made: Nat) -> Text {
+  claim result == spelled_miss(request, made.value())
 
-  if made.compare(microns) == 0 { return "" }
-  if microns.checked_sub(made) is some(under) { return ", makes {made}, {under} under" }
-  over = made.checked_sub(microns) else panic("it's neither exact nor under")
-  ", makes {made}, {over} over"
+  ticks = Length { ticks: made, places: 0 }.ticks_at(request.places)
+  if ticks.compare(request.thickness) == 0 { return "" }
+  if request.thickness.checked_sub(ticks) is some(under) {
+    return ", makes {made}, {lengths.to_microns(under, request.places, :nearest)} under"
+  }
+
+  over = ticks.checked_sub(request.thickness) else panic("it's neither exact nor under")
+  ", makes {made}, {lengths.to_microns(over, request.places, :nearest)} over"
 }
 
-fn stack_line(microns: Nat, layers: [Layer]) -> Text {
-  claim result == spelled_stack(microns.value(), layers)
+fn add_stack(edit line: Text, layers: [Layer]) {
+  claim line == old line + spelled_stack(layers)
 
   var pieces = Nat.zero()
   for i, layer in layers {
@@ -107,7 +124,7 @@ fn stack_line(microns: Nat, layers: [Layer]) -> Text {
   }
 
   noun = if pieces.to_u64() == 1 { "piece" } else { "pieces" }
-  var line = "{microns}: {pieces} {noun}"
+  line.add(": {pieces} {noun}")
   spec heading = line
   for i, layer in layers {
     invariant line == heading + spelled_layers(layers[..i])
@@ -115,8 +132,6 @@ fn stack_line(microns: Nat, layers: [Layer]) -> Text {
     line.add(if i == 0 { ", " } else { " + " })
     line.add("{layer.count} x {layer.microns}")
   }
-
-  line
 }
 
 fn height(layers: [Layer]) -> Nat {

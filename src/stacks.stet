@@ -180,10 +180,15 @@ pub fn Table.answer(self, microns: Nat) -> Answer {
     return :stack(@layers(plates, rest))
   }
 
+  :impossible(@neighbors(plates, rest))
+}
+
+// The nearest possible thicknesses at or below some thickest plates and a rest, and above them.
+fn Table.neighbors(self, plates: Nat, rest: Size) -> Nearest {
   below = @possible_through(rest)
   above = @possible_after(rest)
   proof plates_keep_neighbors(self, plates.value(), below, rest, above)
-  :impossible(Nearest { below: @in_microns(plates, below), above: @in_microns(plates, above) })
+  Nearest { below: @in_microns(plates, below), above: @in_microns(plates, above) }
 }
 
 // Splits a thickness into some thickest plates, and a rest that's below the repeat point.

@@ -1,5 +1,4 @@
 import ./model { SmallSizes }
-import ./requests { Tolerance }
 
 type Scale = Int where 1 <= it <= 4
 type Side = Int where 0 <= it <= 700
@@ -95,7 +94,7 @@ test "answers match the model near 0, around the repeat point and beyond it" (
 }
 
 fn within(microns: Size, under: Size, over: Size) -> Request {
-  Request { microns: nat(microns), tolerance: Tolerance { under: nat(under), over: nat(over) } }
+  Request { thickness: nat(microns), under: nat(under), over: nat(over), places: 0 }
 }
 
 test "in a range, the fewest pieces win, then the nearest, then the thinner" {
@@ -117,13 +116,17 @@ test "a tolerance on each side of 64 bits" {
   compiled = compile(Sizes([50, 75, 400, 500]))
   wide = nat(2).pow(each(62, 63, 64, 200))
   expect compiled.answer_within(Request {
-    microns: wide.add(nat(1275)),
-    tolerance: Tolerance { under: wide, over: wide },
+    thickness: wide.add(nat(1275)),
+    under: wide,
+    over: wide,
+    places: 0,
   }) == stack_of([(3, 500)])
 
   expect compiled.answer_within(Request {
-    microns: nat(1275),
-    tolerance: Tolerance { under: nat(0), over: wide },
+    thickness: nat(1275),
+    under: nat(0),
+    over: wide,
+    places: 0,
   }) == stack_of([(1, 500), (2, 400)])
 }
 
@@ -167,6 +170,53 @@ test "ranges match the model near 0, around the repeat point and beyond it" (
   for middle in [10, point / 2, point, point + under, point + 2000] {
     for microns in max(middle - 10, 0)..middle + 10 {
       expect_models_choice(compiled, best, microns, under, over)
+    }
+  }
+}
+
+fn in_tenths(thickness: Size, under: Size, over: Size) -> Request {
+  Request { ..within(thickness, under, over), places: 1 }
+}
+
+test "a stack that's a fraction of a micron outside the range isn't in it" {
+  compiled = compile(Sizes([50, 75, 400, 500]))
+  expect compiled.answer_within(in_tenths(8100, 99, 149)) == between(800, 825)
+  expect compiled.answer_within(in_tenths(8001, 0, 0)) == between(800, 825)
+  expect compiled.answer_within(in_tenths(7999, 0, 0)) == between(775, 800)
+
+  // Two fractions can add up to an end that's whole.
+  expect compiled.answer_within(in_tenths(8104, 104, 0)) == stack_of([(2, 400)])
+  expect compiled.answer_within(in_tenths(7894, 0, 106)) == stack_of([(2, 400)])
+}
+
+test "a fraction of a micron decides which stack is nearer" {
+  compiled = compile(Sizes([50, 75, 400, 500]))
+  expect compiled.answer_within(in_tenths(4501, 600, 600)) == stack_of([(1, 500)])
+  expect compiled.answer_within(in_tenths(625, 200, 200)) == stack_of([(1, 50)])
+  expect compiled.answer_within(in_tenths(626, 200, 200)) == stack_of([(1, 75)])
+}
+
+test "ranges in tenths of a micron match the model for every set of sizes up to 4 steps" {
+  step = each(1, 3)
+  all_sizes = List.filled_by(4, i => ShimSize((4 - i) * step))
+  for members in 1..1 << 4 {
+    sizes = all_sizes.filter(size => (members >> (size / step - 1)) & 1 == 1)
+    compiled = compile(Sizes(sizes))
+    best = model.best_stacks(sizes, 15 * step + 20)
+    for tenths in 0..150 * step {
+      for under in [0, 3, 15, 68] {
+        for over in [0, 2, 15, 141] {
+          expected = match model.best_in_range(best, tenths, under, over, parts: 10) {
+            some(made) => models_answer(sizes, best, made)
+            none => {
+              (below, above) = model.neighbors(best, tenths, parts: 10)
+              between(below, above)
+            }
+          }
+
+          expect compiled.answer_within(in_tenths(tenths, under, over)) == expected
+        }
+      }
     }
   }
 }

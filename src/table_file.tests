@@ -1,7 +1,7 @@
 import big { Nat }
 import codec
 import ./model { SmallSizes }
-import ./requests { Request, Tolerance }
+import ./requests { Request }
 import ./sizes { Sizes }
 
 fn sample() -> Table { stacks.compile(Sizes([30, 50])) }
@@ -64,10 +64,11 @@ test "a forged table can't crash a query, or give a stack of the wrong thickness
 }
 
 test "a forged table can't give a stack that's outside the range" {
-  tolerance = Tolerance { under: Nat.from_u64(7), over: Nat.from_u64(25) }
+  under = Nat.from_u64(7)
+  over = Nat.from_u64(25)
   for forged in forgeries(each(4..encode(sample()).size - 4)) {
     for microns in 0..300 by 5 {
-      request = Request { microns: Nat.from_u64(u64(microns)), tolerance }
+      request = Request { thickness: Nat.from_u64(u64(microns)), under, over, places: 0 }
       answer = forged.answer_within(request) catch stacks.BadChoice(_) { continue }
       if answer is :stack(layers) {
         expect -7 <= layers.sum(layer => Int(layer.count.limbs[0]) * layer.microns) - microns <= 25

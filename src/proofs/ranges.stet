@@ -12,19 +12,19 @@ spec fn has_best_pile(sizes: Sizes, request: Request, made: Int) -> Bool {
 spec fn Table.can_search(self, window: Window) -> Bool {
   window.first < @repeat_point
     and 0 <= window.start < @sizes.step
-    and 0 <= window.aim <= window.end <= @thickest() * @sizes.step
+    and 0 <= window.end <= @thickest() * @sizes.step
+    and 0 <= window.aim <= 2 * @thickest() * @sizes.step
 }
 
 spec fn Table.is_window_on(self, request: Request, plates: Int, window: Window) -> Bool {
-  microns = request.microns.value()
-  low = max(microns - request.tolerance.under.value(), 0)
+  low = request.thinnest()
   row = @thickest() * @sizes.step
   @can_search(window)
     and plates >= 0
     and (plates == 0 or window.first >= @repeat_point - @thickest())
     and @height(plates, window.first) == low + window.start
-    and window.aim == min(microns - low, row)
-    and window.end == min(microns + request.tolerance.over.value() - low, row)
+    and window.aim == max(min(request.aim() - 2 * low, 2 * row), 0)
+    and window.end == min(request.thickest() - low, row)
 }
 
 // How many microns a thickness is above the range's low end.
@@ -39,7 +39,7 @@ spec fn Table.is_in(self, window: Window, steps: Int) -> Bool {
 spec fn Table.is_true_of(self, window: Window, best: Candidate?) -> Bool {
   if best is some(leader) {
     @fewest(leader.steps) == leader.pieces
-      and leader.distance == (@rise(window, leader.steps) - window.aim).abs()
+      and leader.distance == (2 * @rise(window, leader.steps) - window.aim).abs()
   }
 }
 
@@ -47,7 +47,7 @@ spec fn Table.is_no_better(self, window: Window, steps: Int, best: Candidate?) -
   pieces = @fewest(steps) else return true
   leader = best else return false
   if leader.pieces != pieces { return leader.pieces < pieces }
-  distance = (@rise(window, steps) - window.aim).abs()
+  distance = (2 * @rise(window, steps) - window.aim).abs()
   leader.distance < distance or (leader.distance == distance and leader.steps <= steps)
 }
 
@@ -137,7 +137,7 @@ proof fn rises_from_low(
 ) {
   require compiled.is_window_on(request, plates, window)
 
-  spec low = max(request.microns.value() - request.tolerance.under.value(), 0)
+  spec low = request.thinnest()
   claim compiled.height(plates, steps) == low + compiled.rise(window, steps)
   claim (steps >= window.first) == (compiled.rise(window, steps) >= 0)
   claim (steps < window.first + compiled.thickest())
@@ -158,7 +158,7 @@ proof fn pile_is_no_better(
   require request.allows(shims.sum()), every shim in shims { compiled.sizes.has(shim) }
   claim best is some(leader)
     and is_as_good(
-      request.microns.value(),
+      request,
       compiled.height(plates, leader.steps),
       plates + leader.pieces,
       shims.sum(),
@@ -196,13 +196,7 @@ proof fn window_decides(
       made = compiled.height(plates, leader.steps)
       prove every pile: Pile {
         if pile.is_from(sizes) and request.allows(pile.shims.sum()) {
-          is_as_good(
-            request.microns.value(),
-            made,
-            plates + leader.pieces,
-            pile.shims.sum(),
-            pile.shims.size,
-          )
+          is_as_good(request, made, plates + leader.pieces, pile.shims.sum(), pile.shims.size)
         }
       } by {
         pile_is_no_better(compiled, request, plates, window, best, pile.shims)
