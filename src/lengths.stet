@@ -15,6 +15,10 @@ pub type Rounding = down | up | nearest  // To the nearest, a half goes up.
 
 pub spec fn ticks_per_micron(places: Int) -> Int { Int(10).power(places) }
 
+pub spec fn Length.equals(self, ticks: Int, places: Int) -> Bool {
+  @ticks.value() * ticks_per_micron(places) == ticks * ticks_per_micron(@places)
+}
+
 pub spec fn rounded(ticks: Int, places: Int, rounding: Rounding) -> Int {
   micron = ticks_per_micron(places)
   match rounding {
@@ -51,6 +55,8 @@ fn one_micron(places: Size) -> Nat { Nat.from_u64(10).pow(places) }
 
 // Returns what comes before a word's unit, and the unit.
 pub fn split_unit(word: Str) -> (Str, Unit) {
+  claim result.0 == without_unit(word) and result.1 == unit_of(word)
+
   if word.strip_suffix(Unit.millimeter.suffix) is some(rest) { return (rest, :millimeter) }
   if word.strip_suffix(Unit.inch.suffix) is some(rest) { return (rest, :inch) }
   (word, :micron)
@@ -63,6 +69,9 @@ pub fn parse(word: Str) -> Length? {
 }
 
 pub fn parse_number(number: Str, unit: Unit) -> Length? {
+  claim (result is not none) == is_number(number, unit)
+  claim if result is some(length) { means(number, unit, length.ticks.value(), length.places) }
+
   if unit is :micron { return Length { ticks: try parse_digits(number), places: 0 } }
 
   (whole, after_point) = number.cut('.')
@@ -73,3 +82,36 @@ pub fn parse_number(number: Str, unit: Unit) -> Length? {
 }
 
 fn parse_digits(digits: Str) -> Nat? { Nat.parse_decimal(digits, max_digits: system.no_limit) }
+
+// The rest says what a word means. It has the units' own figures, so that a slip in Unit is caught.
+pub spec fn unit_of(word: [u8]) -> Unit {
+  if word.ends_with("mm") { :millimeter } else if word.ends_with("in") { :inch } else { :micron }
+}
+
+pub spec fn without_unit(word: [u8]) -> [u8] {
+  if unit_of(word) is :micron { word } else { word[..word.size - 2] }
+}
+
+// With a unit, a number may have one point, which needs a digit after it.
+pub spec fn is_number(number: [u8], unit: Unit) -> Bool {
+  point = point_in(number)
+  number.size > 0
+    and (point == number.size or (unit is not :micron and point < number.size - 1))
+    and every at, digit in number { at == point or '0' <= digit <= '9' }
+}
+
+// Whether a number in this unit is exactly these ticks.
+pub spec fn means(number: [u8], unit: Unit, ticks: Int, places: Int) -> Bool {
+  point = point_in(number)
+  fraction = number[min(point + 1, number.size)..]
+  microns = match unit {
+    :micron => 1
+    :millimeter => 1000
+    :inch => 25_400
+  }
+
+  value_of_digits(number[..point] + fraction, 10) * microns * ticks_per_micron(places)
+    == ticks * Int(10).power(fraction.size)
+}
+
+spec fn point_in(number: [u8]) -> Int { number.find('.') else number.size }

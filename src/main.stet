@@ -200,7 +200,7 @@ fn QueryOptions.tolerance(self) -> Tolerance {
 fn last_value(values: [cli.AnyText]) -> Length? {
   var last: Length? = none
   for value in values {
-    last = requests.parse_microns(value.text()) else fail bad_word(value.text())
+    last = lengths.parse_number(value.text(), :micron) else fail bad_word(value.text())
   }
 
   last

@@ -279,6 +279,103 @@ test "the whole output matches the model's, with a tolerance" (
   })
 }
 
+test "a thickness with a unit begins its line as it was written" with scenarios {
+  with_room(() => {
+    expect run_command("query room 0.8mm 2mm .125in 1in 0.810mm 0800 00.80mm 0mm")
+      == CommandResult {
+        exit_code: 1,
+        stdout: """
+          0.8mm: 2 pieces, 2 x 400
+          2mm: 4 pieces, 4 x 500
+          .125in: 8 pieces, 3 x 500 + 4 x 400 + 1 x 75
+          1in: 51 pieces, 50 x 500 + 1 x 400
+          0.810mm: impossible, nearest are 800 and 825
+          800: 2 pieces, 2 x 400
+          00.80mm: 2 pieces, 2 x 400
+          0mm: 0 pieces
+
+          """,
+      }
+  })
+}
+
+test "how far off a stack is goes to the nearest micron, with a half going up" with scenarios {
+  with_room(() => {
+    expect run_command("query room --within 25 0.8mm 0.032in .0195in .0310in") == CommandResult {
+      stdout: """
+        0.8mm: 2 pieces, 2 x 400
+        0.032in: 2 pieces, 2 x 400, makes 800, 13 under
+        .0195in: 1 piece, 1 x 500, makes 500, 5 over
+        .0310in: 2 pieces, 2 x 400, makes 800, 13 over
+
+        """,
+    }
+
+    expect run_command("query room --within 25 .8125mm .7875mm .8004mm .7996mm") == CommandResult {
+      stdout: """
+        .8125mm: 2 pieces, 2 x 400, makes 800, 13 under
+        .7875mm: 2 pieces, 2 x 400, makes 800, 13 over
+        .8004mm: 2 pieces, 2 x 400, makes 800, 0 under
+        .7996mm: 2 pieces, 2 x 400, makes 800, 0 over
+
+        """,
+    }
+  })
+}
+
+test "rounding never lets in a stack from outside the range" with scenarios {
+  with_room(() => {
+    expect run_command("query room .8004mm .81+.0145-.0096mm .8002+.0001-.0001mm")
+      == CommandResult {
+        exit_code: 1,
+        stdout: """
+          .8004mm: impossible, nearest are 800 and 825
+          .81mm: impossible from 800 to 825, nearest are 800 and 825
+          .8002mm: impossible from 800 to 800, nearest are 800 and 825
+
+          """,
+      }
+  })
+}
+
+test "a number with a unit may have any number of digits" with scenarios {
+  zeros = "00000000000000000"
+  words = "1{zeros}001.675mm 1{zeros}0000.125in 0.8{zeros}00000000000mm 1.275+1000000000-0mm"
+  with_room(() => {
+    expect run_command("query room {words}") == CommandResult {
+      stdout: """
+        1{zeros}001.675mm: 2{zeros}005 pieces, 2{zeros}000 x 500 + 4 x 400 + 1 x 75
+        1{zeros}0000.125in: 508{zeros}008 pieces, 508{zeros}003 x 500 + 4 x 400 + 1 x 75
+        0.8{zeros}00000000000mm: 2 pieces, 2 x 400
+        1.275mm: 3 pieces, 1 x 500 + 2 x 400, makes 1300, 25 over
+
+        """,
+    }
+  })
+}
+
+test "a query stops at a word whose unit or point is out of place" with scenarios {
+  word = each(
+    "0.8",
+    "5.mm",
+    "0.8MM",
+    "mm",
+    "0.8mm+5-10",
+    "0.8mm+5-10mm",
+    "0.8+5mm-10mm",
+    "0.8+0.1mm",
+    "0.8+1.-1mm",
+    "0.8+1-mm",
+    "+1-1mm",
+  )
+  with_room(() => {
+    expect run_command("query room 0.5mm 1mm {word} 0.4mm") == CommandResult {
+      ..stopped("\"{word}\" isn't a whole number of microns"),
+      stdout: "0.5mm: 1 piece, 1 x 500\n1mm: 2 pieces, 2 x 500\n",
+    }
+  })
+}
+
 test "a thickness may have any number of digits" with scenarios {
   zeros = "0".repeat(6000)
   with_room(() => {
@@ -300,7 +397,7 @@ test "standard input is read only if there are no operands" with scenarios {
 
 test "a query stops at a word that isn't a thickness" with scenarios {
   with_room(() => {
-    for word in ["-50", "+50", "12.5", "1,000", "5mm"] {
+    for word in ["-50", "+50", "12.5", "1,000", "5cm"] {
       expect run_command("query room", input: "50 {word} 75") == CommandResult {
         ..stopped("\"{word}\" isn't a whole number of microns"),
         stdout: "50: 1 piece, 1 x 50\n",

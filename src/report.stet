@@ -35,7 +35,10 @@ pub spec fn spelled(request: Request, answer: Answer) -> [u8] {
 }
 
 spec fn spelled_heading(request: Request) -> [u8] {
-  spelled_microns(request, request.thickness.value())
+  match request.label {
+    some(label) => label
+    none => spelled_microns(request, request.thickness.value())
+  }
 }
 
 spec fn spelled_stack(layers: [Layer]) -> [u8] {
@@ -79,7 +82,7 @@ pub fn answer_line(request: Request, answer: Answer) -> Text {
   claim result == spelled(request, answer)
   claim never panics except ["deep recursion"]  // big recurses, on halves of its numbers.
 
-  var line = "{request.microns(:nearest)}"
+  var line = request.label else "{request.microns(:nearest)}"
   match answer {
     :stack(layers) => {
       add_stack(edit line, layers)

@@ -1,13 +1,23 @@
 // What a query asks for: a thickness, and how far from it a stack may be.
 import big { Nat }
-import ./lengths { Length, Rounding }
+import ./lengths { Length, Rounding, Unit }
 
 pub data Tolerance { under: Length, over: Length }
 
 // Its lengths are all in the same ticks, which are fine enough to keep each of them exact.
-pub data Request { thickness: Nat, under: Nat, over: Nat, places: Size }
+pub data Request {
+  thickness: Nat,
+  under: Nat,
+  over: Nat,
+  places: Size,
+  label: Text? = none,  // the thickness as it was written, if it had a unit
+}
 
-pub fn Request.new(take thickness: Length, take tolerance: Tolerance) -> Request {
+pub fn Request.new(
+  take thickness: Length,
+  take tolerance: Tolerance,
+  take label: Text?,
+) -> Request {
   Tolerance { under, over } = take tolerance
   places = max(thickness.places, max(under.places, over.places))
   Request {
@@ -15,6 +25,7 @@ pub fn Request.new(take thickness: Length, take tolerance: Tolerance) -> Request
     under: under.ticks_at(places),
     over: over.ticks_at(places),
     places,
+    label,
   }
 }
 
@@ -64,55 +75,65 @@ pub fn Request.half_microns(self) -> Nat {
   lengths.to_microns(@thickness.add(@thickness), @places, :up)
 }
 
-// Reads `800`, which gets the given tolerance, or `800+5-10`, which has its own.
+// Reads `800` or `0.8mm`, which get the given tolerance, or `800+5-10` or `0.81+0.02-0.01mm`, which
+// have their own.
 pub fn parse(word: Str, tolerance: Tolerance) -> Request? {
-  claim if is_digits(word) {
+  spec unit = lengths.unit_of(word)
+  spec numbers = lengths.without_unit(word)
+  claim if lengths.is_number(numbers, unit) {
     result is some(request)
-      and request.thickness.value() == request.ticks_in(value_of_digits(word, 10))
+      and request.is_for(numbers, unit)
+      and tolerance.under.equals(request.under.value(), request.places)
+      and tolerance.over.equals(request.over.value(), request.places)
   }
 
-  claim every plus in 0..word.size {
-    every minus in plus + 1..word.size {
-      if has_own_tolerance(word, plus, minus) {
+  claim every plus in 0..numbers.size {
+    every minus in plus + 1..numbers.size {
+      if has_own_tolerance(numbers, unit, plus, minus) {
         result is some(request)
-          and request.thickness.value() == value_of_digits(word[..plus], 10)
-          and request.over.value() == value_of_digits(word[plus + 1..minus], 10)
-          and request.under.value() == value_of_digits(word[minus + 1..], 10)
+          and request.is_for(numbers[..plus], unit)
+          and lengths.means(numbers[plus + 1..minus], unit, request.over.value(), request.places)
+          and lengths.means(numbers[minus + 1..], unit, request.under.value(), request.places)
       }
     }
   }
 
   // Every other word is a bad one.
-  claim result is none or is_digits(word) or any plus in 0..word.size {
-    any minus in plus + 1..word.size { has_own_tolerance(word, plus, minus) }
+  claim result is none or lengths.is_number(numbers, unit) or any plus in 0..numbers.size {
+    any minus in plus + 1..numbers.size { has_own_tolerance(numbers, unit, plus, minus) }
   }
 
-  if parse_microns(word) is some(microns) { return Request(microns, tolerance) }
-  (thickness, sides) = word.cut('+')
-  (over, under) = (try sides).cut('-')
-  Request(try parse_microns(thickness), Tolerance {
-    under: try parse_microns(try under),
-    over: try parse_microns(over),
-  })
+  (before_unit, written_unit) = lengths.split_unit(word)
+  parse_numbers(before_unit, written_unit, tolerance)
 }
 
-pub fn parse_microns(word: Str) -> Length? {
-  claim (result is not none) == is_digits(word)
-  claim if result is some(microns) { microns.ticks.value() == value_of_digits(word, 10) }
+fn parse_numbers(numbers: Str, unit: Unit, tolerance: Tolerance) -> Request? {
+  (number, sides) = numbers.cut('+')
+  thickness = try lengths.parse_number(number, unit)
+  label: Text? = if unit is :micron { none } else { number + unit.suffix }
+  (over, under) = (sides else return Request(thickness, tolerance, label)).cut('-')
+  own = Tolerance {
+    under: try lengths.parse_number(try under, unit),
+    over: try lengths.parse_number(over, unit),
+  }
 
-  lengths.parse_number(word, :micron)
+  Request(thickness, own, label)
 }
 
-spec fn is_digits(word: [u8]) -> Bool {
-  word.size > 0 and every digit in word { '0' <= digit <= '9' }
+// Whether this number is the request's thickness, and with its unit, the label.
+spec fn Request.is_for(self, number: [u8], unit: Unit) -> Bool {
+  lengths.means(number, unit, @thickness.value(), @places) and match @label {
+    some(label) => unit is not :micron and label == number + unit.suffix
+    none => unit is :micron and @thickness.value() == @ticks_in(value_of_digits(number, 10))
+  }
 }
 
-// Whether a word is three numbers, with a plus and a minus between them at these positions.
-spec fn has_own_tolerance(word: [u8], plus: Int, minus: Int) -> Bool {
-  0 <= plus < minus < word.size
-    and word[plus] == '+'
-    and word[minus] == '-'
-    and is_digits(word[..plus])
-    and is_digits(word[plus + 1..minus])
-    and is_digits(word[minus + 1..])
+// Whether these are three numbers, with a plus and a minus between them at these positions.
+spec fn has_own_tolerance(numbers: [u8], unit: Unit, plus: Int, minus: Int) -> Bool {
+  0 <= plus < minus < numbers.size
+    and numbers[plus] == '+'
+    and numbers[minus] == '-'
+    and lengths.is_number(numbers[..plus], unit)
+    and lengths.is_number(numbers[plus + 1..minus], unit)
+    and lengths.is_number(numbers[minus + 1..], unit)
 }
