@@ -64,6 +64,11 @@ pub fn split_unit(word: Str) -> (Str, Unit) {
 
 // Reads `800`, `0.8mm` or `.125in`.
 pub fn parse(word: Str) -> Length? {
+  claim (result is not none) == is_number(without_unit(word), unit_of(word))
+  claim if result is some(length) {
+    means(without_unit(word), unit_of(word), length.ticks.value(), length.places)
+  }
+
   (number, unit) = split_unit(word)
   parse_number(number, unit)
 }

@@ -12,13 +12,15 @@ import ./stacks { Table }
 import ./sweep
 import ./table_file { Unreadable }
 
-// Finds the stack with the fewest shims for any thickness. All numbers are whole microns.
+// Finds the stack with the fewest shims for any thickness.
+// A plain number is whole microns. A query also takes units, as in 0.8mm or .125in.
 // A query takes a tolerance from --under N, --over N and --within N.
 type Command =
   // make a table for these shim sizes
   | compile(sizes: SizeList, CompileOptions)
   // answer these, or those on standard input.
-  // 800+5-10 has its own tolerance: at most 5 over and 10 under
+  // 800+5-10 has its own tolerance: at most 5 over and 10 under.
+  // A unit, mm or in, comes last: 0.8mm, .125in, 0.81+0.02-0.01mm
   | query(file: cli.File, thicknesses: List<Text>, QueryOptions)
   // describe a table
   | show(file: cli.File)
@@ -31,8 +33,8 @@ data CompileOptions {
 
 // These keep every value as it was typed, so that any bad one is refused, and can be quoted.
 data QueryOptions {
-  under: List<cli.AnyText>,   // a stack may be this much thinner
-  over: List<cli.AnyText>,    // a stack may be this much thicker
+  under: List<cli.AnyText>,   // a stack may be this much thinner, as in 25 or .001in
+  over: List<cli.AnyText>,    // a stack may be this much thicker, as in 25 or 0.02mm
   within: List<cli.AnyText>,  // both, unless --under or --over sets that side
 }
 
@@ -200,7 +202,7 @@ fn QueryOptions.tolerance(self) -> Tolerance {
 fn last_value(values: [cli.AnyText]) -> Length? {
   var last: Length? = none
   for value in values {
-    last = lengths.parse_number(value.text(), :micron) else fail bad_word(value.text())
+    last = lengths.parse(value.text()) else fail bad_word(value.text())
   }
 
   last

@@ -8,6 +8,10 @@ import ./model { SmallSizes }
 type SmallThickness = Int where 0 <= it <= 3000
 type Side = Int where 0 <= it <= 200
 
+// These count ten-thousandths of an inch, each of which is 2.54 microns.
+type InchThickness = Int where 0 <= it <= 1100
+type InchSide = Int where 0 <= it <= 80
+
 // With any thicker size that shares no factor, one of these breaks a limit.
 type ManySteps = Int where 31_623 <= it <= 50_000
 type Step = Int where 1 <= it <= 40
@@ -160,7 +164,7 @@ test "with both sides 0, the lines are those of an exact query" with scenarios {
 test "an option's bad value is quoted before any answer, even if it's overridden" with scenarios {
   option = each("--under", "--over", "--within")
   with_room(() => {
-    for value in ["2.5", "-5", "+5", "", "-x", "5+1-1"] {
+    for value in ["2.5", "-5", "+5", "", "-x", "5+1-1", "0.01MM", "5.mm", "in", "5+1-1mm"] {
       refusal = stopped("\"{value}\" isn't a whole number of microns")
       expect run_command("query room 800 {option} '{value}'") == refusal
       expect run_command("query room {option} '{value}'") == refusal
@@ -372,6 +376,87 @@ test "a query stops at a word whose unit or point is out of place" with scenario
     expect run_command("query room 0.5mm 1mm {word} 0.4mm") == CommandResult {
       ..stopped("\"{word}\" isn't a whole number of microns"),
       stdout: "0.5mm: 1 piece, 1 x 500\n1mm: 2 pieces, 2 x 500\n",
+    }
+  })
+}
+
+test "each option has its own unit, whatever the thickness has" with scenarios {
+  input = "0.81+0.02-0.01mm\n0.81+0.014-0.009mm\n700\n0.41mm\n.06+.005-.01in\n810+0-0\n"
+  with_room(() => {
+    expect run_command("query room --within 0.01mm --over .005in", input: input) == CommandResult {
+      exit_code: 1,
+      stdout: """
+        0.81mm: 2 pieces, 2 x 400, makes 800, 10 under
+        0.81mm: impossible from 801 to 824, nearest are 800 and 825
+        700: 2 pieces, 2 x 400, makes 800, 100 over
+        0.41mm: 1 piece, 1 x 400, makes 400, 10 under
+        .06in: 3 pieces, 3 x 500, makes 1500, 24 under
+        810: impossible, nearest are 800 and 825
+
+        """,
+    }
+
+    // That's 9.906 microns, which doesn't reach 800.
+    expect run_command("query room --under .00039in 810").stdout
+      == "810: impossible from 800 to 810, nearest are 800 and 825\n"
+  })
+}
+
+// Returns what follows the thickness on its line. The lengths are in hundredths of a micron.
+fn models_ending(
+  sizes: [ShimSize],
+  best: [List<Size>?],
+  thickness: Size,
+  under: Size,
+  over: Size,
+) -> Text {
+  made = model.best_in_range(best, thickness, under, over, parts: 100) else {
+    (below, above) = model.neighbors(best, thickness, parts: 100)
+    range = " from {(thickness - under + 50) / 100} to {(thickness + over + 50) / 100}"
+    return ": impossible{if under + over > 0 { range } else { "" }}, nearest are {below} and {above}\n"
+  }
+
+  stack = models_line(sizes, best, made).trim_prefix("{made}").trim_end()
+  miss = made * 100 - thickness
+  if miss == 0 { return "{stack}\n" }
+  "{stack}, makes {made}, {(miss.abs() + 50) / 100} {if miss < 0 { "under" } else { "over" }}\n"
+}
+
+fn in_inches(count: Size) -> Text { ".{count.zero_pad(4)}" }
+
+fn in_millimeters(count: Size) -> Text {
+  "{count * 254 / 100_000}.{(count * 254 % 100_000).zero_pad(5)}"
+}
+
+test "the whole output matches the model's, whichever units the lengths are in" (
+  given: SmallSizes,
+  asked: List<InchThickness>,
+  under: InchSide,
+  over: InchSide,
+) with scenarios {
+  sizes = model.thickest_first(model.widened(given))
+  best = model.best_stacks(sizes, 3400)
+  var words = List<Text>(), lines = List<Text>()
+  for count in asked {
+    inches = in_inches(count)
+    millimeters = in_millimeters(count)
+    words.append([
+      "{inches}in",
+      "{inches}+{in_inches(over)}-{in_inches(under)}in",
+      "{millimeters}mm",
+      "{millimeters}+{in_millimeters(over)}-{in_millimeters(under)}mm",
+    ])
+
+    ending = models_ending(sizes, best, count * 254, under * 254, over * 254)
+    lines.push("{inches}in{ending}".repeat(2) + "{millimeters}mm{ending}".repeat(2))
+  }
+
+  options = "--under {in_inches(under)}in --over {in_millimeters(over)}mm"
+  scenarios.run(main, autostart: false, () => {
+    expect run_command("compile {given.map(size => "{size}").join(" ")} --out table").exit_code == 0
+    expect run_command("query table {options}", input: words.join("\n")) == CommandResult {
+      exit_code: if lines.any(line => line.contains("impossible")) { 1 } else { 0 },
+      stdout: lines.join(""),
     }
   })
 }

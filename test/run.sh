@@ -58,8 +58,10 @@ expect_text err 'no such file or folder'
 expect_exit 0 "$PROGRAM" --help
 expect_text out usage
 
-# The help shows both ways to give a tolerance.
+# The help shows both ways to give a tolerance, and both units.
 for command in "" query; do
   expect_exit 0 "$PROGRAM" $command --help
-  for way in '--under N' '--over N' '--within N' 800+5-10; do expect_text out "$way"; done
+  for way in '--under N' '--over N' '--within N' 800+5-10 0.8mm .125in 0.81+0.02-0.01mm; do
+    expect_text out "$way"
+  done
 done
