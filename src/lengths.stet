@@ -29,13 +29,13 @@ pub spec fn rounded(ticks: Int, places: Int, rounding: Rounding) -> Int {
 }
 
 // Returns the same length in ticks that are at least as fine.
-pub fn Length.ticks_at(take self, places: Size) -> Nat {
+pub inline fn Length.ticks_at(take self, places: Size) -> Nat {
   proved require places >= @places
 
   if places == @places { take @ticks } else { @ticks.mul(one_micron(places - @places)) }
 }
 
-pub fn to_microns(take ticks: Nat, places: Size, rounding: Rounding) -> Nat {
+pub inline fn to_microns(take ticks: Nat, places: Size, rounding: Rounding) -> Nat {
   claim result.value() == rounded(old ticks.value(), places, rounding)
 
   if places == 0 { return ticks }

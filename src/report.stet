@@ -4,6 +4,9 @@ import ./lengths { Length }
 import ./requests { Request }
 import ./stacks { Answer, Layer, Nearest, Table, TooLarge, max_choices, max_steps }
 
+// Most lines fit in this, so they're built without being moved as they grow.
+const usual_line_bytes = 128
+
 pub fn summary(compiled: Table) -> Text {
   sizes = compiled.sizes
   """
@@ -82,11 +85,13 @@ pub fn answer_line(request: Request, answer: Answer) -> Text {
   claim result == spelled(request, answer)
   claim never panics except ["deep recursion"]  // big recurses, on halves of its numbers.
 
-  var line = request.label else "{request.microns(:nearest)}"
+  var line = ""
+  line.reserve(usual_line_bytes)
+  add_heading(edit line, request)
   match answer {
     :stack(layers) => {
       add_stack(edit line, layers)
-      if not request.is_exact() { line.add(miss(request, height(layers))) }
+      if not request.is_exact() { add_miss(edit line, request, height(layers)) }
     }
     :impossible(Nearest { below, above }) => {
       line.add(": impossible")
@@ -101,19 +106,29 @@ pub fn answer_line(request: Request, answer: Answer) -> Text {
   line
 }
 
+fn add_heading(edit line: Text, request: Request) {
+  claim line == old line + spelled_heading(request)
+
+  match request.label {
+    some(label) => line.add(label)
+    none if request.places == 0 => line.add(request.thickness.decimal())  // This saves a copy.
+    none => line.add(request.microns(:nearest).decimal())
+  }
+}
+
 // Says what a stack makes and how far off that is, unless it's exact. Even a miss that rounds to 0
 // is reported, or the line would say that the stack makes the thickness.
-fn miss(request: Request, made: Nat) -> Text {
-  claim result == spelled_miss(request, made.value())
+fn add_miss(edit line: Text, request: Request, made: Nat) {
+  claim line == old line + spelled_miss(request, made.value())
 
   ticks = Length { ticks: made, places: 0 }.ticks_at(request.places)
-  if ticks.compare(request.thickness) == 0 { return "" }
+  if ticks.compare(request.thickness) == 0 { return }
   if request.thickness.checked_sub(ticks) is some(under) {
-    return ", makes {made}, {lengths.to_microns(under, request.places, :nearest)} under"
+    line.add(", makes {made}, {lengths.to_microns(under, request.places, :nearest)} under")
+  } else {
+    over = ticks.checked_sub(request.thickness) else panic("it's neither exact nor under")
+    line.add(", makes {made}, {lengths.to_microns(over, request.places, :nearest)} over")
   }
-
-  over = ticks.checked_sub(request.thickness) else panic("it's neither exact nor under")
-  ", makes {made}, {lengths.to_microns(over, request.places, :nearest)} over"
 }
 
 fn add_stack(edit line: Text, layers: [Layer]) {

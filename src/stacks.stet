@@ -197,7 +197,13 @@ fn Table.take_off_repeats(self, steps: Nat) -> (Nat, Size) {
   claim result.0.value() == 0 or result.1 >= @repeat_point - @thickest()
 
   last_row = @repeat_point - @thickest()
-  beyond = steps.checked_sub(nat(last_row)) else return (Nat.zero(), small(steps))
+  if steps.to_u64() is some(word) {
+    if word < u64(last_row) { return (Nat.zero(), Size(word)) }
+    past = word - u64(last_row)
+    return (Nat.from_u64(past / u64(@thickest())), last_row + Size(past % u64(@thickest())))
+  }
+
+  beyond = steps.checked_sub(nat(last_row)) else panic("the repeat point fits in a word")
   (plates, remainder) = divide(beyond, @thickest())
   (plates, last_row + remainder)
 }
@@ -301,6 +307,12 @@ fn Table.layer(self, position: Size, take count: Nat) -> Layer {
 
 fn Table.in_microns(self, plates: Nat, rest: Size) -> Nat {
   claim result.value() == @height(plates.value(), rest)
+
+  // Most thicknesses fit in a word, which saves making a big number for each part.
+  if plates.to_u64() is some(count)
+      and u64.of((i128(count) * @thickest() + rest) * @sizes.step) is some(word) {
+    return Nat.from_u64(word)
+  }
 
   plates.mul(nat(@thickest())).add(nat(rest)).mul(nat(@sizes.step))
 }

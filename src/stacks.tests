@@ -46,6 +46,14 @@ test "a thickness far beyond 64 bits" {
     == :impossible(Nearest { below: base, above: base.add(nat(25)) })
 }
 
+test "a thickness on each side of 64 bits" {
+  compiled = compile(Sizes([2, 4]))
+  base = nat(2).pow(each(63, 64, 65, 66))
+  below = base.checked_sub(nat(2)) else panic("it's far more than 2")
+  expect compiled.answer(below.add(nat(1))) == :impossible(Nearest { below, above: base })
+  expect compiled.answer(base) == :stack([Layer { microns: 4, count: base.shr(2) }])
+}
+
 test "of two stacks that tie, the answer has more of the thicker shims" {
   // 5 + 4 would do as well.
   expect compile(Sizes([3, 4, 5, 6])).answer(nat(9)) == stack_of([(1, 6), (1, 3)])
