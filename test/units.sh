@@ -1,0 +1,33 @@
+#!/bin/sh
+# Runs many and long numbers with units through the built program, $PROGRAM. It runs in an empty
+# folder.
+set -eu
+
+sizes="25 38 51 76 102 127 254 381 508 762 1016 1575 3175 6350 12700 25400"
+"$PROGRAM" compile $sizes --out inch.shims > /dev/null
+
+# Prints the answers for multiples of 127 microns, without their thicknesses. It takes a format for
+# the word, and how many of its unit make 127 microns.
+answers() {
+  seq 20000 | awk -v format="$1" -v step="$2" \
+    '{ printf format "\n", $1 * step, $1 % 2 * step, $1 % 3 * step }' \
+    | "$PROGRAM" query inch.shims | cut -d : -f 2
+}
+
+answers '%d+%d-%d' 127 > microns
+[ "$(wc -l < microns)" = 20000 ]
+answers '%.3f+%.4f-%.5fmm' 0.127 | cmp - microns
+answers '%.5f+%.3f-%.4fin' 0.005 | cmp - microns
+
+# A million digits before the point.
+zeros=$(head -c 1000000 /dev/zero | tr '\0' 0)
+echo "1$zeros.0in" | "$PROGRAM" query inch.shims > out
+echo "1$zeros.0in: 1$zeros pieces, 1$zeros x 25400" | cmp - out
+
+# A million digits after it, where the last decides whether the range reaches one inch.
+echo "1.${zeros}2+0-.${zeros}2in 1.${zeros}2+0-.${zeros}1in" | "$PROGRAM" query inch.shims > out \
+  || [ $? = 1 ]
+cmp - out <<END
+1.${zeros}2in: 1 piece, 1 x 25400, makes 25400, 0 under
+1.${zeros}2in: impossible from 25400 to 25400, nearest are 25400 and 25401
+END
