@@ -13,25 +13,43 @@ pub data Length { ticks: Nat, places: Size }
 
 pub type Rounding = down | up | nearest  // To the nearest, a half goes up.
 
-pub spec fn ticks_per_micron(places: Int) -> Int { Int(10).power(places) }
+pub spec fn ticks_per_micron(places: Int) -> Int {
+  claim result >= 1
+
+  Int(10).power(places)
+}
 
 pub spec fn Length.equals(self, ticks: Int, places: Int) -> Bool {
   @ticks.value() * ticks_per_micron(places) == ticks * ticks_per_micron(@places)
 }
 
 pub spec fn rounded(ticks: Int, places: Int, rounding: Rounding) -> Int {
-  micron = ticks_per_micron(places)
-  match rounding {
-    :down => ticks / micron
-    :up => (ticks + micron - 1) / micron
-    :nearest => (2 * ticks + micron) / (2 * micron)
+  spec micron = ticks_per_micron(places)
+  claim if ticks >= 0 {
+    result >= 0 and match rounding {
+      :down => 0 <= ticks - result * micron < micron
+      :up => 0 <= result * micron - ticks < micron
+      :nearest => -micron < 2 * (result * micron - ticks) <= micron
+    }
   }
+
+  divisor = ticks_per_micron(places)
+  goes_up = match rounding {
+    :down => false
+    :up => ticks % divisor > 0
+    :nearest => 2 * (ticks % divisor) >= divisor
+  }
+
+  ticks / divisor + if goes_up { 1 } else { 0 }
 }
 
 // Returns the same length in ticks that are at least as fine.
 pub inline fn Length.ticks_at(take self, places: Size) -> Nat {
   proved require places >= @places
+  claim result.value() == (old self).ticks.value() * ticks_per_micron(places - (old self).places)
+  claim (old self).equals(result.value(), places)
 
+  proof power_of_sum(10, places - @places, @places)
   if places == @places { take @ticks } else { @ticks.mul(one_micron(places - @places)) }
 }
 
@@ -51,7 +69,12 @@ pub inline fn to_microns(take ticks: Nat, places: Size, rounding: Rounding) -> N
   if goes_up { division.quotient.add(Nat.from_u64(1)) } else { division.quotient }
 }
 
-fn one_micron(places: Size) -> Nat { Nat.from_u64(10).pow(places) }
+fn one_micron(places: Size) -> Nat {
+  claim result.value() == ticks_per_micron(places)
+
+  proof powers_agree(places)
+  Nat.from_u64(10).pow(places)
+}
 
 // Returns what comes before a word's unit, and the unit.
 pub fn split_unit(word: Str) -> (Str, Unit) {
@@ -120,3 +143,21 @@ pub spec fn means(number: [u8], unit: Unit, ticks: Int, places: Int) -> Bool {
 }
 
 spec fn point_in(number: [u8]) -> Int { number.find('.') else number.size }
+
+pub proof fn finer_ticks_mean_the_same(number: [u8], unit: Unit, length: Length) {
+  require means(number, unit, length.ticks.value(), length.places)
+  claim every ticks: Int {
+    every places: Int {
+      if length.equals(ticks, places) { means(number, unit, ticks, places) }
+    }
+  }
+}
+
+// big has its own definition of a power.
+proof fn powers_agree(places: Int) {
+  require places >= 0
+  decreases places
+  claim big.power(10, places) == Int(10).power(places)
+
+  if places > 0 { powers_agree(places - 1) }
+}

@@ -81,7 +81,9 @@ pub fn Table.answer_within(self, request: Request) -> Answer {
   // Nothing in the range can be made, so its neighbors are those of the thickness.
   (steps, _) = divide(request.microns(:down), @sizes.step)
   (plates, rest) = @take_off_repeats(steps)
-  :impossible(@neighbors(plates, rest))
+  nearest = @neighbors(plates, rest)
+  proof neighbors_are_outside(self, request, nearest)
+  :impossible(nearest)
 }
 
 // Returns none if nothing in the range can be made.
@@ -94,6 +96,7 @@ fn Table.best_thickness(self, request: Request) -> Nat? {
     }
   }
 
+  proof empty_range_is_impossible(@sizes, request)
   (plates, window) = try @window(request)
   best = @best_candidate(window)
   proof window_decides(self, request, plates.value(), window, best)
@@ -103,7 +106,10 @@ fn Table.best_thickness(self, request: Request) -> Nat? {
 // Splits a range's first row into some thickest plates, and a window on the table. Returns none if
 // the range has no whole micron in it.
 fn Table.window(self, request: Request) -> (Nat, Window)? {
-  claim if result is some((plates, window)) { @is_window_on(request, plates.value(), window) }
+  claim match result {
+    some((plates, window)) => @is_window_on(request, plates.value(), window)
+    none => request.thickest() < request.thinnest()
+  }
 
   // Stacks are whole microns, so rounding the ends inward loses none, and lets no other in.
   low = request.low(:up)

@@ -1,4 +1,6 @@
 // What a query asks for: a thickness, and how far from it a stack may be.
+part proofs/requests
+
 import big { Nat }
 import ./lengths { Length, Rounding, Unit }
 
@@ -18,6 +20,11 @@ pub fn Request.new(
   take tolerance: Tolerance,
   take label: Text?,
 ) -> Request {
+  claim (old thickness).equals(result.thickness.value(), result.places)
+  claim (old tolerance).under.equals(result.under.value(), result.places)
+  claim (old tolerance).over.equals(result.over.value(), result.places)
+  claim result.label == old label
+
   Tolerance { under, over } = take tolerance
   places = max(thickness.places, max(under.places, over.places))
   Request {
@@ -104,20 +111,30 @@ pub fn parse(word: Str, tolerance: Tolerance) -> Request? {
   }
 
   (before_unit, written_unit) = lengths.split_unit(word)
-  parse_numbers(before_unit, written_unit, tolerance)
-}
-
-fn parse_numbers(numbers: Str, unit: Unit, tolerance: Tolerance) -> Request? {
-  (number, sides) = numbers.cut('+')
-  thickness = try lengths.parse_number(number, unit)
-  label: Text? = if unit is :micron { none } else { number + unit.suffix }
-  (over, under) = (sides else return Request(thickness, tolerance, label)).cut('-')
+  (number, sides) = before_unit.cut('+')
+  (over, under) = (sides else return with_thickness(number, written_unit, tolerance)).cut('-')
   own = Tolerance {
-    under: try lengths.parse_number(try under, unit),
-    over: try lengths.parse_number(over, unit),
+    under: try lengths.parse_number(try under, written_unit),
+    over: try lengths.parse_number(over, written_unit),
   }
 
-  Request(thickness, own, label)
+  proof lengths.finer_ticks_mean_the_same(over, unit, own.over)
+  proof lengths.finer_ticks_mean_the_same(under else "", unit, own.under)
+  with_thickness(number, written_unit, own)
+}
+
+fn with_thickness(number: Str, unit: Unit, take tolerance: Tolerance) -> Request? {
+  claim (result is not none) == lengths.is_number(number, unit)
+  claim if result is some(request) {
+    request.is_for(number, unit)
+      and (old tolerance).under.equals(request.under.value(), request.places)
+      and (old tolerance).over.equals(request.over.value(), request.places)
+  }
+
+  thickness = try lengths.parse_number(number, unit)
+  proof lengths.finer_ticks_mean_the_same(number, unit, thickness)
+  label: Text? = if unit is :micron { none } else { number + unit.suffix }
+  Request(thickness, tolerance, label)
 }
 
 // Whether this number is the request's thickness, and with its unit, the label.

@@ -4,6 +4,7 @@ part ranges, proofs/ranges, proofs/stacks, proofs/ties
 import big { Nat }
 import bytes { Bytes }
 import ./choices { Choices }
+import ./lengths
 import ./optimum
 import ./remainders
 import ./requests { Request }
@@ -185,6 +186,14 @@ pub fn Table.answer(self, microns: Nat) -> Answer {
 
 // The nearest possible thicknesses at or below some thickest plates and a rest, and above them.
 fn Table.neighbors(self, plates: Nat, rest: Size) -> Nearest {
+  proved require rest < @repeat_point, plates.value() == 0 or rest >= @repeat_point - @thickest()
+  claim if @is_genuine() {
+    are_neighbors(@sizes, result.below.value(), result.above.value())
+      and result.below.value() <= @height(plates.value(), rest)
+      and result.above.value() >= @height(plates.value(), rest + 1)
+      and if @fewest(rest) is none { result.below.value() < @height(plates.value(), rest) }
+  }
+
   below = @possible_through(rest)
   above = @possible_after(rest)
   proof plates_keep_neighbors(self, plates.value(), below, rest, above)

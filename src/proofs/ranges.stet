@@ -168,7 +168,15 @@ proof fn pile_is_no_better(
   no_pile_beats_fewest(compiled.sizes, shims)
   steps = steps_in(compiled.sizes, shims) - plates * compiled.thickest()
   plates_add_up(compiled, plates, steps)
+  requests.ends_round_inward(request, shims.sum())
+  rises_from_low(compiled, request, plates, window, steps)
   thicker_is_no_better(compiled, window, best, steps)
+  if best is some(leader) {
+    made = compiled.height(plates, leader.steps)
+    rises_from_low(compiled, request, plates, window, leader.steps)
+    requests.half_microns_decide(request, made, shims.sum())
+    requests.half_microns_decide(request, shims.sum(), made)
+  }
 }
 
 proof fn window_decides(
@@ -192,6 +200,7 @@ proof fn window_decides(
   sizes = compiled.sizes
   if best is some(leader) {
     rises_from_low(compiled, request, plates, window, leader.steps)
+    requests.ends_round_inward(request, compiled.height(plates, leader.steps))
     if compiled.is_genuine() {
       made = compiled.height(plates, leader.steps)
       prove every pile: Pile {
@@ -215,4 +224,33 @@ proof fn window_decides(
       }
     }
   }
+}
+
+proof fn empty_range_is_impossible(sizes: Sizes, request: Request) {
+  claim if request.thickest() < request.thinnest() { is_impossible_within(sizes, request) }
+
+  prove every pile: Pile {
+    if pile.is_from(sizes) and request.allows(pile.shims.sum()) {
+      request.thinnest() <= request.thickest()
+    }
+  } by {
+    requests.ends_round_inward(request, pile.shims.sum())
+  }
+}
+
+proof fn neighbors_are_outside(compiled: Table, request: Request, nearest: Nearest) {
+  spec below = nearest.below.value()
+  spec above = nearest.above.value()
+
+  require if compiled.is_genuine() {
+    is_impossible_within(compiled.sizes, request)
+      and are_neighbors(compiled.sizes, below, above)
+      and below <= lengths.rounded(request.thickness.value(), request.places, :down) < above
+  }
+
+  claim if compiled.is_genuine() {
+    request.ticks_in(below) < request.thickness.value() < request.ticks_in(above)
+  }
+
+  if compiled.is_genuine() { requests.thickness_is_between(request, below, above) }
 }
