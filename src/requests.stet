@@ -50,6 +50,13 @@ pub spec fn Request.distance(self, made: Int) -> Int {
   (@ticks_in(made) - @thickness.value()).abs()
 }
 
+// Whether two requests have the same thickness and tolerance, whatever their ticks.
+pub spec fn Request.has_lengths_of(self, other: Request) -> Bool {
+  other.ticks_in(@thickness.value()) == @ticks_in(other.thickness.value())
+    and other.ticks_in(@under.value()) == @ticks_in(other.under.value())
+    and other.ticks_in(@over.value()) == @ticks_in(other.over.value())
+}
+
 // The range's first and last whole microns, and the thickness in half microns.
 pub spec fn Request.thinnest(self) -> Int {
   lengths.rounded(max(@thickness.value() - @under.value(), 0), @places, :up)

@@ -1,5 +1,5 @@
 // The compiled table, and the answers that it gives.
-part ranges, proofs/ranges, proofs/stacks, proofs/ties
+part ranges, proofs/ranges, proofs/stacks, proofs/ties, proofs/units
 
 import big { Nat }
 import bytes { Bytes }

@@ -16,3 +16,43 @@ pub proof fn thickness_is_between(request: Request, below: Int, above: Int) {
   require below <= lengths.rounded(request.thickness.value(), request.places, :down) < above
   claim request.ticks_in(below) <= request.thickness.value() < request.ticks_in(above)
 }
+
+pub proof fn units_allow_alike(a: Request, b: Request, made: Int) {
+  require a.has_lengths_of(b)
+  claim a.allows(made) == b.allows(made)
+
+  spec a_micron = a.ticks_in(1)
+  spec b_micron = b.ticks_in(1)
+  signs_agree(
+    a.ticks_in(made) - a.thickness.value() + a.under.value(),
+    a_micron,
+    b.ticks_in(made) - b.thickness.value() + b.under.value(),
+    b_micron,
+  )
+  signs_agree(
+    a.thickness.value() + a.over.value() - a.ticks_in(made),
+    a_micron,
+    b.thickness.value() + b.over.value() - b.ticks_in(made),
+    b_micron,
+  )
+}
+
+pub proof fn units_rank_alike(a: Request, b: Request, made: Int, other: Int) {
+  require a.has_lengths_of(b)
+  claim (a.distance(made) <= a.distance(other)) == (b.distance(made) <= b.distance(other))
+
+  prove a.distance(made) * b.ticks_in(1) == b.distance(made) * a.ticks_in(1)
+  prove a.distance(other) * b.ticks_in(1) == b.distance(other) * a.ticks_in(1)
+
+  signs_agree(
+    a.distance(other) - a.distance(made),
+    a.ticks_in(1),
+    b.distance(other) - b.distance(made),
+    b.ticks_in(1),
+  )
+}
+
+proof fn signs_agree(ticks: Int, micron: Int, other_ticks: Int, other_micron: Int) {
+  require micron > 0, other_micron > 0, ticks * other_micron == other_ticks * micron
+  claim (ticks >= 0) == (other_ticks >= 0)
+}
