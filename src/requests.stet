@@ -126,7 +126,7 @@ pub fn parse(word: Str, tolerance: Tolerance) -> Request? {
   }
 
   proof lengths.finer_ticks_mean_the_same(over, unit, own.over)
-  proof lengths.finer_ticks_mean_the_same(under else "", unit, own.under)
+  proof lengths.finer_ticks_mean_the_same(under else "", unit, own.under)  // Both are exact.
   with_thickness(number, written_unit, own)
 }
 
@@ -139,7 +139,6 @@ fn with_thickness(number: Str, unit: Unit, take tolerance: Tolerance) -> Request
   }
 
   thickness = try lengths.parse_number(number, unit)
-  proof lengths.finer_ticks_mean_the_same(number, unit, thickness)
   label: Text? = if unit is :micron { none } else { number + unit.suffix }
   Request(thickness, tolerance, label)
 }

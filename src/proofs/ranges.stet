@@ -168,12 +168,10 @@ proof fn pile_is_no_better(
   no_pile_beats_fewest(compiled.sizes, shims)
   steps = steps_in(compiled.sizes, shims) - plates * compiled.thickest()
   plates_add_up(compiled, plates, steps)
-  requests.ends_round_inward(request, shims.sum())
   rises_from_low(compiled, request, plates, window, steps)
   thicker_is_no_better(compiled, window, best, steps)
   if best is some(leader) {
     made = compiled.height(plates, leader.steps)
-    rises_from_low(compiled, request, plates, window, leader.steps)
     requests.half_microns_decide(request, made, shims.sum())
     requests.half_microns_decide(request, shims.sum(), made)
   }
@@ -228,14 +226,6 @@ proof fn window_decides(
 
 proof fn empty_range_is_impossible(sizes: Sizes, request: Request) {
   claim if request.thickest() < request.thinnest() { is_impossible_within(sizes, request) }
-
-  prove every pile: Pile {
-    if pile.is_from(sizes) and request.allows(pile.shims.sum()) {
-      request.thinnest() <= request.thickest()
-    }
-  } by {
-    requests.ends_round_inward(request, pile.shims.sum())
-  }
 }
 
 proof fn neighbors_are_outside(compiled: Table, request: Request, nearest: Nearest) {
@@ -251,6 +241,4 @@ proof fn neighbors_are_outside(compiled: Table, request: Request, nearest: Neare
   claim if compiled.is_genuine() {
     request.ticks_in(below) < request.thickness.value() < request.ticks_in(above)
   }
-
-  if compiled.is_genuine() { requests.thickness_is_between(request, below, above) }
 }

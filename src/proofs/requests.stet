@@ -1,4 +1,5 @@
-// Why whole and half microns are enough to search a range whose lengths have fractions.
+// Why whole and half microns are enough to search a range whose lengths have fractions, and
+// why the size of its ticks doesn't matter.
 part of requests
 
 pub proof fn ends_round_inward(request: Request, made: Int) {
@@ -10,11 +11,6 @@ pub proof fn half_microns_decide(request: Request, thinner: Int, thicker: Int) {
   claim if thinner < thicker {
     (request.distance(thinner) <= request.distance(thicker)) == (request.aim() <= thinner + thicker)
   }
-}
-
-pub proof fn thickness_is_between(request: Request, below: Int, above: Int) {
-  require below <= lengths.rounded(request.thickness.value(), request.places, :down) < above
-  claim request.ticks_in(below) <= request.thickness.value() < request.ticks_in(above)
 }
 
 pub proof fn units_allow_alike(a: Request, b: Request, made: Int) {
@@ -43,13 +39,6 @@ pub proof fn units_rank_alike(a: Request, b: Request, made: Int, other: Int) {
 
   prove a.distance(made) * b.ticks_in(1) == b.distance(made) * a.ticks_in(1)
   prove a.distance(other) * b.ticks_in(1) == b.distance(other) * a.ticks_in(1)
-
-  signs_agree(
-    a.distance(other) - a.distance(made),
-    a.ticks_in(1),
-    b.distance(other) - b.distance(made),
-    b.ticks_in(1),
-  )
 }
 
 proof fn signs_agree(ticks: Int, micron: Int, other_ticks: Int, other_micron: Int) {

@@ -12,6 +12,8 @@ pub proof fn units_make_no_difference(sizes: Sizes, a: Request, b: Request, x: A
   if x is :stack(first) and y is :stack(second) {
     requests.units_rank_alike(a, b, total_microns(first), total_microns(second))
     requests.units_rank_alike(a, b, total_microns(second), total_microns(first))
+
+    // Each is as good as the other, so they make one thickness, where the rule for ties decides.
     prove total_microns(first) == total_microns(second)
     one_starts_thicker(shims_in(first), shims_in(second))
   }
@@ -47,18 +49,7 @@ proof fn layers_are_a_pile(sizes: Sizes, layers: [Layer]) {
   claim shims_in(layers).sum() == total_microns(layers)
   claim shims_in(layers).size == total_pieces(layers)
 
-  if layers.last() is some(layer) {
-    layers_are_a_pile(sizes, layers[..layers.size - 1])
-    copies_sum(layer.microns, layer.count.value())
-  }
-}
-
-proof fn copies_sum(shim: Int, count: Int) {
-  require count >= 0
-  decreases count
-  claim copies(shim, count).sum() == count * shim
-
-  if count > 0 { copies_sum(shim, count - 1) }
+  if layers.last() is some(layer) { layers_are_a_pile(sizes, layers[..layers.size - 1]) }
 }
 
 proof fn one_starts_thicker(shims: [Int], others: [Int]) {
