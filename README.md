@@ -1,5 +1,5 @@
 # shims
-Compiles a toolroom's shim sizes into a small table, which gives the stack with the fewest pieces for any thickness, however large. All numbers are whole microns.
+Compiles a toolroom's shim sizes into a small table, which gives the stack with the fewest pieces for any thickness, however large. A plain number is whole microns, and a query also takes millimeters and inches.
 
 Build it with `stet build -o tmp/shims`. Then:
 
@@ -27,7 +27,7 @@ Build it with `stet build -o tmp/shims`. Then:
 | 141 | The output's reader closed the pipe, as `head` does |
 
 ## Tolerances
-A tolerance says how many microns under the thickness a stack may be, and how many over. Each side is plain digits, however many. There are two ways to give one:
+A tolerance says how far under the thickness a stack may be, and how far over. Each side may have any number of digits, and a unit. There are two ways to give one:
 - `--under N`, `--over N` and `--within N` apply to every thickness. `--within` sets both sides, but `--under` or `--over` wins for its own. A side that nothing sets is 0.
 - A thickness may carry its own, which replaces the options for it alone. `800+5-10` is 800, at most 5 over and 10 under. Both parts are needed, plus first.
 
@@ -55,6 +55,28 @@ Those that make a large table, as thick sizes that nearly match do. One thicknes
 
 Large numbers only add the time to read and print them, which is 0.05 s for 100,000 digits, and a second or two for a million.
 
+## Millimeters and inches
+A thickness may end in `mm` or `in`, in lower case and with no space. A millimeter is 1,000 microns, and an inch is 25,400.
+- With a unit, a number is digits, however many, with at most one point. A point needs a digit after it, but none before it. So `0.8mm`, `2mm` and `.125in` are thicknesses, and `0.8`, `5.mm` and `0.8MM` aren't.
+- If a thickness has its own tolerance, the unit comes once, at the end, and is for all three numbers: `0.81+0.02-0.01mm`.
+- The values of `--under`, `--over` and `--within` may each have their own unit, whatever the thickness has.
+
+For example:
+
+    $ tmp/shims query tmp/room.shims --within .001in 0.8mm 0.032in 0.81+0.014-0.009mm
+    0.8mm: 2 pieces, 2 x 400
+    0.032in: 2 pieces, 2 x 400, makes 800, 13 under
+    0.81mm: impossible from 801 to 824, nearest are 800 and 825
+
+The line begins with the thickness as you wrote it, without its tolerance. The rest is in microns, rounded to the nearest, with a half going up.
+
+Only the line is rounded. The stack is chosen for the exact thickness and tolerance, so it's never outside your range, even by a fraction of a micron. `0.032in` is 812.8 microns, which no shims make, so it needs a tolerance. A range's rounded end may be a thickness that's just outside it, and a stack that's off by less than half a micron says "0 under" or "0 over".
+
+    $ tmp/shims query tmp/room.shims 0.032in .81+.0146-.0096mm .8004+.001-.001mm
+    0.032in: impossible, nearest are 800 and 825
+    .81mm: impossible from 800 to 825, nearest are 800 and 825
+    .8004mm: 2 pieces, 2 x 400, makes 800, 0 under
+
 ## Limits
 `compile` refuses sizes whose table wouldn't be small, and leaves any file at `--out` as it was.
 - The thickest size may be at most 10,000,000 steps. A step is the sizes' greatest common divisor.
@@ -73,6 +95,7 @@ A table that's already saved opens and answers, however large it is.
 - A vectorized sweep finds a *choice* for each step below that point, which is the top shim of its best stack (src/sweep.stet). The choices are packed as bit planes (src/choices.stet), and saved with a checksum (src/table_file.stet).
 - A query takes off thickest plates by one division, and follows the choices down to 0 (src/stacks.stet).
 - With a tolerance, it first counts the pieces for each step within one thickest plate of the range's low end. Any thicker stack could spare a shim (src/ranges.stet).
+- Millimeters and inches are kept exact, as a count of *ticks*, which are tenths of a micron, or hundredths, or as fine as the digits need (src/lengths.stet). The search takes the whole microns that are inside the range (src/requests.stet).
 
 Sixteen inch sizes from 25 to 25,400 make a table of 17 KB, which answers two million exact queries a second. Thick sizes that nearly match are the worst case: 25,399 and 25,400 take about a second to compile, and 161 MB. Compiling or reading a table needs twice its size in memory, and compiling also needs 8 bytes for each step of the thickest plate.
 
@@ -84,16 +107,17 @@ For any sizes (see `compile` in src/stacks.stet and src/main.stet):
 - The best stacks repeat from the table's repeat point, and from no earlier one. The table ends there, rounded up to a block of 64 choices, and a choice takes only the bits that it takes to count the sizes.
 - The bytes that the command saves read back as the same table, for just the sizes that were given.
 
-For any such table, any thickness and any tolerance, including none (see `is_right_within` in src/ranges.stet):
+For any such table, any thickness and any tolerance, including none and fractions of a micron (see `is_right_within` in src/ranges.stet):
 - There's an answer.
 - A stack uses only the given sizes, and is in the range. No combination in the range has fewer pieces, none with as few is nearer, and none that's also as near is thinner.
 - Of the stacks of its thickness with that few pieces, it has the most of the thickest size, then the most of the next, and so on. Its layers come thickest first, with none empty and no size named twice.
 - A thickness is called impossible only if no combination is in its range. Both of its neighbors can be made, and nothing between them can.
+- The same thickness and tolerance get the same stack, whichever units they're in (see src/proofs/units.stet).
 
-For the query command (see `query` in src/main.stet, `parse` in src/requests.stet, and `spelled` in src/report.stet):
-- A word is taken as a thickness just when it's plain digits, however many, or three such numbers in the form `800+5-10`. It's read exactly, and only the plain form gets the options' tolerance. Working that out from the options is only tested.
+For the query command (see `query` in src/main.stet, `parse` in src/requests.stet and src/lengths.stet, and `spelled` in src/report.stet):
+- A word is taken as a thickness just when it's one number, or three in the form `800+5-10`, with or without a unit at the end, as described above. It's read and converted exactly, and only a lone number gets the options' tolerance. Working that out from the options is only tested.
 - Each thickness gets one line before the next is taken. Operands are taken in order, and a query that finishes has left none out. Once its options are accepted, a query with operands is refused only if the file or a word can't be used.
-- The line has that thickness and its answer. For a stack, that's the true count of pieces and every layer, and unless they add up to the thickness, their true sum and how far off it is. Otherwise it's both neighbors, and the range's ends if there's a tolerance.
+- The line has that thickness, as it was written if it had a unit, and its answer. For a stack, that's the true count of pieces and every layer, and unless they add up to the thickness, their true sum and how far off it is. Otherwise it's both neighbors, and the range's ends if there's a tolerance. The distance and the ends are the exact ones, rounded to the nearest micron with a half going up.
 
 For every command (see `main` in src/main.stet):
 - It can't panic.
@@ -107,7 +131,7 @@ The proofs assume that there's enough memory and stack, and rely on the claims o
 ## What's checked or tested
 Each compile also checks that the stacks repeat for one thickest plate past the repeat point. It's proved that this check passes.
 
-A claim can itself be wrong, so the tests compare the repeat point, the answers and the whole output with a slow model (src/model.tests), on generated sizes and tolerances. They compare exact answers for every set of sizes up to 10 too, and ranges for every set up to 6 steps.
+A claim can itself be wrong, so the tests compare the repeat point, the answers and the whole output with a slow model (src/model.tests), on generated sizes and tolerances, in each unit. They compare exact answers for every set of sizes up to 10 too, and ranges for every set up to 6 steps.
 
 These are only tested:
 - That damage changes the checksum. It's a CRC-32, so about one in four billion random changes would pass.
@@ -115,5 +139,5 @@ These are only tested:
 - Reading the command line, which includes which option wins and refusing a bad value, and that every word of standard input is taken, in order.
 - That a table that was saved before there were limits, and that breaks them, still opens and answers.
 - That the same sizes in another order, or with repeats, give the very same file.
-- That a wide tolerance is quick with the inch sizes. The times above were measured by hand.
-- The summary that `compile` and `show` print, the messages, and that a refusal exits with 2. A refusal of sizes is also tested to print nothing else.
+- That a wide tolerance is quick with the inch sizes. The times above were measured by hand, and so was the speed of queries in microns against the program before it had units.
+- The summary that `compile` and `show` print, the help, the messages, and that a refusal exits with 2. A refusal of sizes is also tested to print nothing else.
