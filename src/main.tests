@@ -412,8 +412,10 @@ fn models_ending(
 ) -> Text {
   made = model.best_in_range(best, thickness, under, over, parts: 100) else {
     (below, above) = model.neighbors(best, thickness, parts: 100)
-    range = " from {(thickness - under + 50) / 100} to {(thickness + over + 50) / 100}"
-    return ": impossible{if under + over > 0 { range } else { "" }}, nearest are {below} and {above}\n"
+    nearest = "nearest are {below} and {above}\n"
+    if under + over == 0 { return ": impossible, {nearest}" }
+    range = "from {(thickness - under + 50) / 100} to {(thickness + over + 50) / 100}"
+    return ": impossible {range}, {nearest}"
   }
 
   stack = models_line(sizes, best, made).trim_prefix("{made}").trim_end()
