@@ -101,27 +101,34 @@ Sixteen inch sizes from 25 to 25,400 make a table of 17 KB, which answers two mi
 
 ## What's proved
 For any sizes (see `compile` in src/stacks.stet and src/main.stet):
-- Compiling ends. Sizes are refused as too large exactly when they break a limit, which can't happen unless the thickest is over 31,622 steps. The refusal has the true number, for the first limit that's broken. Putting it in the message is only tested.
-- The search isn't begun beyond the limit on steps, nor the table beyond either limit.
-- A command whose sizes are refused, as invalid or as too large, makes no file and changes none.
+- Compiling ends.
+- Sizes are refused as too large exactly when they break a limit, which can't happen unless the thickest is over 31,622 steps. A refusal's count of steps or choices is the true one, for the first limit that's broken.
+- Each limit is checked before the work that it guards is begun.
+- If the sizes are refused, as invalid or as too large, no file is made or changed.
 - The best stacks repeat from the table's repeat point, and from no earlier one. The table ends there, rounded up to a block of 64 choices, and a choice takes only the bits that it takes to count the sizes.
-- The bytes that the command saves read back as the same table, for just the sizes that were given.
+- The bytes that are saved read back as the same table, for just the sizes that were given.
 
-For any such table, any thickness and any tolerance, including none and fractions of a micron (see `is_right_within` in src/ranges.stet):
+For any table that `compile` made, any thickness and any tolerance (see `is_right_within` in src/ranges.stet). These rules are about your exact range, with its fractions of a micron, and not the rounded one that a line shows:
 - There's an answer.
-- A stack uses only the given sizes, and is in the range. No combination in the range has fewer pieces, none with as few is nearer, and none that's also as near is thinner.
-- Of the stacks of its thickness with that few pieces, it has the most of the thickest size, then the most of the next, and so on. Its layers come thickest first, with none empty and no size named twice.
-- A thickness is called impossible only if no combination is in its range. Both of its neighbors can be made, and nothing between them can.
+- A stack uses only your sizes, and is in your range.
+- No stack in your range has fewer pieces. Of those with as few, you get the nearest, and of two equally near, the thinner.
+- If stacks still tie, you get the one with the most of the thickest size, then the most of the next, and so on.
+- A stack lists its sizes thickest first, each once, and none with a count of 0.
+- A thickness is called impossible only if nothing in your range can be made. The two nearest thicknesses that you're offered can be made, and nothing between them can.
 - The same thickness and tolerance get the same stack, whichever units they're in (see src/proofs/units.stet).
 
 For the query command (see `query` in src/main.stet, `parse` in src/requests.stet and src/lengths.stet, and `spelled` in src/report.stet):
-- A word is taken as a thickness just when it's one number, or three in the form `800+5-10`, with or without a unit at the end, as described above. It's read and converted exactly, and only a lone number gets the options' tolerance. Working that out from the options is only tested.
-- Each thickness gets one line before the next is taken. Operands are taken in order, and a query that finishes has left none out. Once its options are accepted, a query with operands is refused only if the file or a word can't be used.
-- The line has that thickness, as it was written if it had a unit, and its answer. For a stack, that's the true count of pieces and every layer, and unless they add up to the thickness, their true sum and how far off it is. Otherwise it's both neighbors, and the range's ends if there's a tolerance. The distance and the ends are the exact ones, rounded to the nearest micron with a half going up.
+- A word is taken as a thickness just when it's one number, or three in the form `800+5-10`, with or without a unit at the end, as described above. It's converted exactly, and gets the options' tolerance only if it has none of its own.
+- Each thickness gets one line before the next is taken.
+- Thicknesses on the command line are answered in order, and a query that finishes has left none out. Once the command line has been read, they're refused only for a bad word or a file that can't be used.
+- A line begins with its thickness, as you wrote it if it had a unit.
+- A stack's line has all of its shims, and the true count of pieces. Unless the stack is exact, it also has what the stack makes, and how far off that is.
+- An "impossible" line has the two nearest thicknesses, and the range's ends if there's a tolerance.
+- How far off a stack is, and a range's ends, are worked out exactly. They're then rounded to the nearest micron, with a half going up.
 
 For every command (see `main` in src/main.stet):
 - It can't panic.
-- It exits with 0 only if it finished and no thickness was impossible, and with 1 only if it finished and one was.
+- It never exits with 0 if a thickness was impossible, and exits with 1 only if one was. Exit code 0 should also mean that nothing was refused and the table was saved, but that's only tested.
 - If an answer or a summary couldn't be written, it exits with 101, unless a closed pipe has already ended it.
 
 A file is refused unless its checksum matches. Even if it was forged with a good checksum, a lookup ends, and a stack is made of the file's sizes, is in the range and adds up to what its line says. But a forged file may give a stack that isn't the best, wrongly say "impossible", or offer a neighbor that can't be made.
@@ -136,8 +143,10 @@ A claim can itself be wrong, so the tests compare the repeat point, the answers 
 These are only tested:
 - That damage changes the checksum. It's a CRC-32, so about one in four billion random changes would pass.
 - That the files read and written are the ones that were named, that `--out` gets nothing but the table, and that a crash or a second command during a save leaves a whole table.
-- Reading the command line, which includes which option wins and refusing a bad value, and that every word of standard input is taken, in order.
+- Reading the command line. That includes the tolerance that `--under`, `--over` and `--within` give, which of them wins, and refusing a bad value.
+- That every word of standard input is taken, in order.
 - That a table that was saved before there were limits, and that breaks them, still opens and answers.
 - That the same sizes in another order, or with repeats, give the very same file.
 - That a wide tolerance is quick with the inch sizes. The times above were measured by hand, and so was the speed of queries in microns against the program before it had units.
-- The summary that `compile` and `show` print, the help, the messages, and that a refusal exits with 2. A refusal of sizes is also tested to print nothing else.
+- The summary that `compile` and `show` print, the help, and the messages, such as the one that gives a refusal's count.
+- That a refusal exits with 2, and that a refusal of sizes prints nothing but its message.
