@@ -20,3 +20,26 @@ README.md or NOTES.md gives each of these rules, so they aren't bugs, but they c
 6. **Lost output doesn't stop a query.** With endless input and a full disk, it runs on and says nothing.
 
 The limits don't bound the time to compile. The sizes 1 to 63 with 31,000 and 31,001 took 81 s and 1.6 GB, but I found no likely set that's slow.
+
+## 2027-01-08, a second look, where the first didn't (a1eeb85)
+**No bug found.**
+
+### What I tried
+- 2,900 sets of up to 1,028 sizes, against a separate model. The sizes were at and beside the sweep's block and window, and their counts at and beside each extra bit for a choice. Every repeat point matched, and so did 234,000 lines, which were mostly around the repeat point, 2^32, 2^63, 2^64 and 2^128, with up to 300 decimal places.
+- Thicknesses of up to 300,000 digits that aren't round numbers. Their stacks added up.
+- A table of 1.1 GB, which saved, opened and answered. Tables from the first version of the program, which are byte for byte the same as today's.
+- A query at a terminal, and driven a line at a time by another program. Closed and non-blocking streams, a query fed its own output, and two tables in one file.
+- 100,000 operands, 30,000 options, and ten million thicknesses on one line.
+- Too little memory (exit code 102), a limit on file size, and four signals in the middle of a save. The old table survived each. A signal leaves a hidden file, which the next save removes.
+- Mixed inch and metric sets, with foils, long blocks or a worn plate. The slowest took 16 s to compile. In four tables of 400 million to a billion choices, a wide tolerance took about as long as README.md says.
+
+### For the owner to decide
+These are besides the six above. The sizes are 50 75 400 500 unless I say otherwise.
+1. **A space inside a number makes two numbers, with no warning.** `12 500` gets answers for 12 and for 500, and `compile 1 250` makes a table for the sizes 1 and 250. Unlike `500 mm`, nothing is refused.
+2. **An option without its value takes the thickness.** `query FILE --within 810` has no thickness left, so it waits for standard input. In a script with no input, it prints nothing and exits with 0.
+3. **Some names for a stream are refused at `--out`.** `/dev/stdout` and `/dev/fd/1` work, but `/proc/self/fd/1` and a link to `/dev/stdout` get "access is denied", though they lead to standard output too. A named pipe and the shell's `>(…)` are also refused. Each exits with 2, so nothing is lost unnoticed.
+4. **A table that can't be written to standard output exits with 2.** With `--out /dev/stdout`, that's so for a full disk and for a closed pipe, where README.md's table could be read as promising 101 and 141.
+
+A small table can be slow to compile too, if many sizes go with a very thick one. The sizes 1 to 100 with 10,000,000 took 38 s, and I stopped 1 to 1,000 with 10,000,000 after 150 s. That plate is ten meters thick, and with one of a meter it took 9 s.
+
+I measured about 0.9 million exact queries a second with the inch sizes, where README.md says two million. The program from before tolerances was no faster here, so it hasn't slowed down.
