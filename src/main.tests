@@ -334,11 +334,70 @@ test "rounding never lets in a stack from outside the range" with scenarios {
         exit_code: 1,
         stdout: """
           .8004mm: impossible, nearest are 800 and 825
-          .81mm: impossible from 800 to 825, nearest are 800 and 825
-          .8002mm: impossible from 800 to 800, nearest are 800 and 825
+          .81mm: impossible from 801 to 824, nearest are 800 and 825
+          .8002mm: impossible, nearest are 800 and 825
 
           """,
       }
+  })
+}
+
+test "an impossible range is shown from its first whole micron to its last" with scenarios {
+  big = "100000000000000000000"
+  nearest = "nearest are {big}000 and {big}025"
+  options = "--under 0.0001mm --over 0.0146mm"
+  with_room(() => {
+    expect run_command("query room --within .0002in 0.013in 0.032in .0315in .001in")
+      == CommandResult {
+        exit_code: 1,
+        stdout: """
+          0.013in: impossible from 326 to 335, nearest are 325 and 350
+          0.032in: impossible from 808 to 817, nearest are 800 and 825
+          .0315in: 2 pieces, 2 x 400, makes 800, 0 under
+          .001in: impossible from 21 to 30, nearest are 0 and 50
+
+          """,
+      }
+
+    expect run_command("query room {options} 810 811 {big}010 {big}.0002mm") == CommandResult {
+      exit_code: 1,
+      stdout: """
+        810: impossible from 810 to 824, nearest are 800 and 825
+        811: 6 pieces, 1 x 500 + 3 x 75 + 2 x 50, makes 825, 14 over
+        {big}010: impossible from {big}010 to {big}024, {nearest}
+        {big}.0002mm: impossible from {big}001 to {big}014, {nearest}
+
+        """,
+    }
+  })
+}
+
+test "a range with one whole micron shows it twice, and one with none has no ends" with scenarios {
+  input = """
+    .81+.0146-.0096mm
+    .8004+0-.0001mm
+    .81+.0001-.0001mm
+    .8105+.0004-.0004mm
+    .8105+.0005-.0004mm
+    0.81+0.014-0.009mm
+    810+0-0
+    0.032in
+    """
+  with_room(() => {
+    expect run_command("query room", input: input) == CommandResult {
+      exit_code: 1,
+      stdout: """
+        .81mm: impossible from 801 to 824, nearest are 800 and 825
+        .8004mm: impossible, nearest are 800 and 825
+        .81mm: impossible from 810 to 810, nearest are 800 and 825
+        .8105mm: impossible, nearest are 800 and 825
+        .8105mm: impossible from 811 to 811, nearest are 800 and 825
+        0.81mm: impossible from 801 to 824, nearest are 800 and 825
+        810: impossible, nearest are 800 and 825
+        0.032in: impossible, nearest are 800 and 825
+
+        """,
+    }
   })
 }
 
@@ -398,7 +457,7 @@ test "each option has its own unit, whatever the thickness has" with scenarios {
 
     // That's 9.906 microns, which doesn't reach 800.
     expect run_command("query room --under .00039in 810").stdout
-      == "810: impossible from 800 to 810, nearest are 800 and 825\n"
+      == "810: impossible from 801 to 810, nearest are 800 and 825\n"
   })
 }
 

@@ -29,5 +29,5 @@ echo "1.${zeros}2+0-.${zeros}2in 1.${zeros}2+0-.${zeros}1in" | "$PROGRAM" query 
   || [ $? = 1 ]
 cmp - out <<END
 1.${zeros}2in: 1 piece, 1 x 25400, makes 25400, 0 under
-1.${zeros}2in: impossible from 25400 to 25400, nearest are 25400 and 25401
+1.${zeros}2in: impossible, nearest are 25400 and 25401
 END
