@@ -18,6 +18,7 @@ My *range* is the thickness that I asked for, with its tolerance on each side. I
 9. A refusal of my sizes never touches the table that I already have.
 10. The same thickness and tolerance get the same stack, whichever units I write them in.
 11. A query that's all in microns gets the answers that it got before there were units, and as fast.
+12. Every whole micron from a line's "from" to its "to" is in my range, and can't be made. So neither thickness that it offers is among them.
 
 ## Other rules
 - A table has no quantities, so a stack may use any number of each size.

@@ -472,9 +472,13 @@ fn models_ending(
   made = model.best_in_range(best, thickness, under, over, parts: 100) else {
     (below, above) = model.neighbors(best, thickness, parts: 100)
     nearest = "nearest are {below} and {above}\n"
-    if under + over == 0 { return ": impossible, {nearest}" }
-    range = "from {(thickness - under + 50) / 100} to {(thickness + over + 50) / 100}"
-    return ": impossible {range}, {nearest}"
+    var inside = List<Int>()
+    for microns in below..=above {
+      if thickness - under <= microns * 100 <= thickness + over { inside.push(microns) }
+    }
+
+    if under + over == 0 or inside.is_empty() { return ": impossible, {nearest}" }
+    return ": impossible from {inside[0]} to {inside[inside.size - 1]}, {nearest}"
   }
 
   stack = models_line(sizes, best, made).trim_prefix("{made}").trim_end()

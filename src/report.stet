@@ -2,6 +2,7 @@
 import big { Nat }
 import ./lengths { Length }
 import ./requests { Request }
+import ./sizes { Sizes }
 import ./stacks { Answer, Layer, Nearest, Table, TooLarge, max_choices, max_steps }
 
 // Most lines fit in this, so they're built without being moved as they grow.
@@ -57,10 +58,32 @@ spec fn spelled_miss(request: Request, made: Int) -> [u8] {
 }
 
 spec fn spelled_range(request: Request) -> [u8] {
-  if request.under.value() == 0 and request.over.value() == 0 { return [] }
+  (from, to) = shown_ends(request) else return []
+  " from " + signed_decimal(from) + " to " + signed_decimal(to)
+}
+
+// An impossible line's "from" and "to", if it has them.
+spec fn shown_ends(request: Request) -> (Int, Int)? {
+  if request.under.value() == 0 and request.over.value() == 0 { return none }
   low = max(request.thickness.value() - request.under.value(), 0)
   high = request.thickness.value() + request.over.value()
-  " from " + spelled_microns(request, low) + " to " + spelled_microns(request, high)
+  (lengths.rounded(low, request.places, :nearest), lengths.rounded(high, request.places, :nearest))
+}
+
+// Rule 12: whatever a line calls impossible was asked for, can't be made, and isn't then offered.
+pub proof fn shown_range_is_impossible(sizes: Sizes, request: Request, answer: Answer) {
+  require stacks.is_right_within(answer, sizes, request)
+  claim if answer is :impossible(nearest) and shown_ends(request) is some((from, to)) {
+    nearest.below.value() < from <= to < nearest.above.value() and every microns in from..=to {
+      request.allows(microns) and not stacks.can_make(sizes, microns)
+    }
+  }
+}
+
+// Nor does a line leave out any whole micron of a tolerance's range.
+pub proof fn shown_range_is_whole(request: Request, microns: Int) {
+  require not request.is_exact(), microns >= 0, request.allows(microns)
+  claim shown_ends(request) is some((from, to)) and from <= microns <= to
 }
 
 spec fn spelled_microns(request: Request, ticks: Int) -> [u8] {

@@ -113,7 +113,7 @@ spec fn are_neighbors(sizes: Sizes, below: Int, above: Int) -> Bool {
   }
 }
 
-spec fn can_make(sizes: Sizes, microns: Int) -> Bool {
+pub spec fn can_make(sizes: Sizes, microns: Int) -> Bool {
   any pile: Pile { pile.is_from(sizes) and pile.shims.sum() == microns }
 }
 
