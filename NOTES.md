@@ -1,8 +1,7 @@
 # Notes
 
 ## Open questions
-1. Is it only the line that's rounded? I took it so, since rounding a thickness or a tolerance before the search could give a stack outside the drawing's range, against rule 1. But then `0.032in` (812.8 microns) is impossible with any sizes, unless it has a tolerance.
-2. Should a range's ends be rounded inward? They go to the nearest micron, as the ticket says. So a range from 800.4 to 824.6 reads "impossible from 800 to 825, nearest are 800 and 825", though both are just outside it.
+None.
 
 ## Rules that must always hold
 My *range* is the thickness that I asked for, with its tolerance on each side. It includes both ends, and stops at 0. With no tolerance, it's that thickness alone. Millimeters and inches are converted exactly, so a thickness or an end may be a fraction of a micron.
@@ -28,7 +27,7 @@ My *range* is the thickness that I asked for, with its tolerance on each side. I
 - Sizes that break both limits get only the message about the thickest size.
 - A refusal of sizes writes nothing to standard output. Refusing a pair takes under 200 MB of memory.
 - A thickness has no sign or comma, unless it carries a whole tolerance. So `800+5`, `800-810` and `800-10+5` are bad words.
-- How far off a stack is, and a range's ends, are worked out exactly and then rounded. A stack that's off by less than half a micron says "0 under" or "0 over", so that it isn't taken for exact.
+- How far off a stack is gets worked out exactly and then rounded. A stack that's off by less than half a micron says "0 under" or "0 over", so that it isn't taken for exact.
 - A query stops at the first bad word, after answering those before it. But an unknown option, such as `-x`, is refused before any answer.
 - An option's value that isn't one number, with or without a unit, is quoted and refused before any answer, even if another option overrides it.
 - If an option is given twice, its last value counts.

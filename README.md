@@ -68,13 +68,14 @@ For example:
     0.032in: 2 pieces, 2 x 400, makes 800, 13 under
     0.81mm: impossible from 801 to 824, nearest are 800 and 825
 
-The line begins with the thickness as you wrote it, without its tolerance. The rest is in microns, rounded to the nearest, with a half going up.
+The line begins with the thickness as you wrote it, without its tolerance. The rest is in whole microns. How far off a stack is goes to the nearest, with a half going up. "From" is the first whole micron in your range, and "to" is the last. If the range holds none, the line leaves them out.
 
-Only the line is rounded. The stack is chosen for the exact thickness and tolerance, so it's never outside your range, even by a fraction of a micron. `0.032in` is 812.8 microns, which no shims make, so it needs a tolerance. A range's rounded end may be a thickness that's just outside it, and a stack that's off by less than half a micron says "0 under" or "0 over".
+Only the line is rounded. The stack is chosen for the exact thickness and tolerance, so it's never outside your range, even by a fraction of a micron. `0.032in` is 812.8 microns, which no shims make, so it needs a tolerance. A stack that's off by less than half a micron says "0 under" or "0 over".
 
-    $ tmp/shims query tmp/room.shims 0.032in .81+.0146-.0096mm .8004+.001-.001mm
+    $ tmp/shims query tmp/room.shims 0.032in .81+.0146-.0096mm .8004+0-.0001mm .8004+.001-.001mm
     0.032in: impossible, nearest are 800 and 825
-    .81mm: impossible from 800 to 825, nearest are 800 and 825
+    .81mm: impossible from 801 to 824, nearest are 800 and 825
+    .8004mm: impossible, nearest are 800 and 825
     .8004mm: 2 pieces, 2 x 400, makes 800, 0 under
 
 ## Limits
@@ -108,7 +109,7 @@ For any sizes (see `compile` in src/stacks.stet and src/main.stet):
 - The best stacks repeat from the table's repeat point, and from no earlier one. The table ends there, rounded up to a block of 64 choices, and a choice takes only the bits that it takes to count the sizes.
 - The bytes that are saved read back as the same table, for just the sizes that were given.
 
-For any table that `compile` made, any thickness and any tolerance (see `is_right_within` in src/ranges.stet). These rules are about your exact range, with its fractions of a micron, and not the rounded one that a line shows:
+For any table that `compile` made, any thickness and any tolerance (see `is_right_within` in src/ranges.stet). These rules are about your exact range, with its fractions of a micron:
 - There's an answer.
 - A stack uses only your sizes, and is in your range.
 - No stack in your range has fewer pieces. Of those with as few, you get the nearest, and of two equally near, the thinner.
@@ -123,8 +124,9 @@ For the query command (see `query` in src/main.stet, `parse` in src/requests.ste
 - Thicknesses on the command line are answered in order, and a query that finishes has left none out. Once the command line has been read, they're refused only for a bad word or a file that can't be used.
 - A line begins with its thickness, as you wrote it if it had a unit.
 - A stack's line has all of its shims, and the true count of pieces. Unless the stack is exact, it also has what the stack makes, and how far off that is.
-- An "impossible" line has the two nearest thicknesses, and the range's ends if there's a tolerance.
-- How far off a stack is, and a range's ends, are worked out exactly. They're then rounded to the nearest micron, with a half going up.
+- An "impossible" line has the two nearest thicknesses, and if there's a tolerance, the first and last whole microns in your range, unless it holds none.
+- With a table that `compile` made, every whole micron from "from" to "to" is in your range and can't be made. So neither thickness that you're offered is among them.
+- How far off a stack is gets worked out exactly. It's then rounded to the nearest micron, with a half going up.
 
 For every command (see `main` in src/main.stet):
 - It can't panic.

@@ -112,10 +112,10 @@ fn Table.window(self, request: Request) -> (Nat, Window)? {
   }
 
   // Stacks are whole microns, so rounding the ends inward loses none, and lets no other in.
-  low = request.low(:up)
+  low = request.low()
   step = @sizes.step
   row = @thickest() * step
-  end = try rise_up_to(row, low, request.high(:down))
+  end = try rise_up_to(row, low, request.high())
 
   // An aim outside the row ranks its thicknesses just as one at that end does.
   aim = rise_up_to(2 * row, low.add(low), request.half_microns()) else 0

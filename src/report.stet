@@ -65,9 +65,8 @@ spec fn spelled_range(request: Request) -> [u8] {
 // An impossible line's "from" and "to", if it has them.
 spec fn shown_ends(request: Request) -> (Int, Int)? {
   if request.under.value() == 0 and request.over.value() == 0 { return none }
-  low = max(request.thickness.value() - request.under.value(), 0)
-  high = request.thickness.value() + request.over.value()
-  (lengths.rounded(low, request.places, :nearest), lengths.rounded(high, request.places, :nearest))
+  if request.thickest() < request.thinnest() { return none }
+  (request.thinnest(), request.thickest())
 }
 
 // Rule 12: whatever a line calls impossible was asked for, can't be made, and isn't then offered.
@@ -118,10 +117,7 @@ pub fn answer_line(request: Request, answer: Answer) -> Text {
     }
     :impossible(Nearest { below, above }) => {
       line.add(": impossible")
-      if not request.is_exact() {
-        line.add(" from {request.low(:nearest)} to {request.high(:nearest)}")
-      }
-
+      if not request.is_exact() { add_range(edit line, request) }
       line.add(", nearest are {below} and {above}")
     }
   }
@@ -137,6 +133,16 @@ fn add_heading(edit line: Text, request: Request) {
     none if request.places == 0 => line.add(request.thickness.decimal())  // This saves a copy.
     none => line.add(request.microns(:nearest).decimal())
   }
+}
+
+// Gives the range's first and last whole microns, if it holds any.
+fn add_range(edit line: Text, request: Request) {
+  proved require not request.is_exact()
+  claim line == old line + spelled_range(request)
+
+  low = request.low()
+  high = request.high()
+  if low.compare(high) <= 0 { line.add(" from {low} to {high}") }
 }
 
 // Says what a stack makes and how far off that is, unless it's exact. Even a miss that rounds to 0

@@ -74,14 +74,12 @@ pub fn Request.microns(self, rounding: Rounding) -> Nat {
   lengths.to_microns(@thickness, @places, rounding)
 }
 
-// The range's ends are in microns too. It stops at 0.
-pub fn Request.low(self, rounding: Rounding) -> Nat {
-  lengths.to_microns(@thickness.checked_sub(@under) else Nat.zero(), @places, rounding)
+// The range's first and last whole microns. It stops at 0. If it holds none, `low` is above `high`.
+pub fn Request.low(self) -> Nat {
+  lengths.to_microns(@thickness.checked_sub(@under) else Nat.zero(), @places, :up)
 }
 
-pub fn Request.high(self, rounding: Rounding) -> Nat {
-  lengths.to_microns(@thickness.add(@over), @places, rounding)
-}
+pub fn Request.high(self) -> Nat { lengths.to_microns(@thickness.add(@over), @places, :down) }
 
 // The thickness in half microns, rounded up. Which of two stacks is nearer only changes at a half
 // micron, where the thinner still wins, so this ranks them just as the exact thickness does.
