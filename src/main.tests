@@ -32,6 +32,14 @@ fn stopped(message: Str) -> CommandResult {
   CommandResult { exit_code: 2, stderr: "shims: {message}\n" }
 }
 
+fn bad_thickness(word: Str) -> CommandResult {
+  stopped("\"{word}\" isn't a thickness, such as 800, 0.8mm, .032in or 800+5-10")
+}
+
+fn bad_tolerance(word: Str) -> CommandResult {
+  stopped("\"{word}\" isn't a tolerance, such as 25, 0.02mm or .001in")
+}
+
 test "show describes the table that was saved" with scenarios {
   with_room(() => {
     expect run_command("show room") == CommandResult { stdout: room_summary }
@@ -165,7 +173,7 @@ test "an option's bad value is quoted before any answer, even if it's overridden
   option = each("--under", "--over", "--within")
   with_room(() => {
     for value in ["2.5", "-5", "+5", "", "-x", "5+1-1", "0.01MM", "5.mm", "in", "5+1-1mm"] {
-      refusal = stopped("\"{value}\" isn't a whole number of microns")
+      refusal = bad_tolerance(value)
       expect run_command("query room 800 {option} '{value}'") == refusal
       expect run_command("query room {option} '{value}'") == refusal
       expect run_command("query room 800 {option}={value} --within 1 --under 1 --over 1") == refusal
@@ -229,7 +237,7 @@ test "a query stops at a tolerance that isn't a plus part and then a minus part"
   )
   with_room(() => {
     expect run_command("query room 790+10-0 {word} 500") == CommandResult {
-      ..stopped("\"{word}\" isn't a whole number of microns"),
+      ..bad_thickness(word),
       stdout: "790: 2 pieces, 2 x 400, makes 800, 10 over\n",
     }
   })
@@ -433,7 +441,7 @@ test "a query stops at a word whose unit or point is out of place" with scenario
   )
   with_room(() => {
     expect run_command("query room 0.5mm 1mm {word} 0.4mm") == CommandResult {
-      ..stopped("\"{word}\" isn't a whole number of microns"),
+      ..bad_thickness(word),
       stdout: "0.5mm: 1 piece, 1 x 500\n1mm: 2 pieces, 2 x 500\n",
     }
   })
@@ -547,14 +555,12 @@ test "standard input is read only if there are no operands" with scenarios {
 
 test "a query stops at a word that isn't a thickness" with scenarios {
   with_room(() => {
-    for word in ["-50", "+50", "12.5", "1,000", "5cm"] {
-      expect run_command("query room", input: "50 {word} 75") == CommandResult {
-        ..stopped("\"{word}\" isn't a whole number of microns"),
-        stdout: "50: 1 piece, 1 x 50\n",
-      }
+    for word in ["-50", "+50", "12.5", "1,000", "5cm", "0.8MM", "1/8in", "800+5", "mm"] {
+      expect run_command("query room", input: "50 {word} 75")
+        == CommandResult { ..bad_thickness(word), stdout: "50: 1 piece, 1 x 50\n" }
     }
 
-    expect run_command("query room ''") == stopped("\"\" isn't a whole number of microns")
+    expect run_command("query room ''") == bad_thickness("")
   })
 }
 

@@ -41,7 +41,7 @@ seq 100000 | expect_exit 101 query_to_full_disk
 
 # A word that stops the query doesn't hide that the answers before it were lost.
 expect_exit 101 query_to_full_disk 800 thin
-expect_text err "\"thin\" isn't a whole number of microns"
+expect_text err "\"thin\" isn't a thickness"
 expect_text err "the output couldn't be written"
 
 { "$PROGRAM" query room.shims $(seq 2000) || echo "exit code $?"; } | { sleep 1; tail -n 2; } > out
