@@ -564,6 +564,53 @@ test "a query stops at a word that isn't a thickness" with scenarios {
   })
 }
 
+// What words are made of, whether they're good or mistyped.
+table Scrap | text: Str {
+  digits    | "80"
+  decimals  | ".5"
+  point     | "."
+  plus      | "+5"
+  minus     | "-10"
+  mm        | "mm"
+  inch      | "in"
+  capitals  | "MM"
+  fraction  | "/8"
+}
+
+type Scraps = List<Scrap> where 1 <= it.size <= 4
+type Place = operand | input | under | over | within
+
+fn query_with(word: Str, place: Place) -> CommandResult {
+  match place {
+    :operand => run_command("query room -- {word}")
+    :input => run_command("query room", input: word)
+    else => run_command("query room 800 --{place.name}={word}")
+  }
+}
+
+test "a refusal shows each form that's taken in the word's place, and no other" (scraps: Scraps)
+    with scenarios {
+  word = scraps.map(scrap => scrap.text).join("")
+  with_room(
+    () => for place in Place.all {
+      refusal = query_with(word, place)
+      if refusal.exit_code != 2 { continue }
+      (complaint, advice) = refusal.stderr.trim_end().cut_text(", such as ")
+      listed = (advice else "").replace(" or ", ", ")
+      examples = listed.split_text(", ").list()
+      expect complaint.contains("\"{word}\"")
+      for example in examples { expect query_with(example, place).stderr == "" }
+
+      expect examples.any(example => example.to_u64() is not none)
+      for unit in lengths.Unit.all {
+        expect examples.any(example => example.ends_with(unit.suffix))
+      }
+
+      expect examples.any(example => example.contains("+")) == (place is :operand | :input)
+    }
+  )
+}
+
 test "the order of the sizes and their repeats don't matter" with scenarios {
   with_room(() => {
     expect run_command("compile 400 50 500 75 50 -o other").exit_code == 0
