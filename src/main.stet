@@ -48,6 +48,9 @@ QueryOptions is cli.Cli {
 // Stops the command, with a message for the user.
 type Stopped { message: Text }
 
+const a_thickness = "a thickness, such as 800, 0.8mm, .032in or 800+5-10"
+const a_tolerance = "a tolerance, such as 25, 0.02mm or .001in"
+
 const exit_impossible = 1
 const exit_stopped = 2
 const exit_output_lost = 101
@@ -191,7 +194,7 @@ fn parse_request(word: Str, tolerance: Tolerance) -> Request {
   claim succeeds == (requests.parse(word, tolerance) is not none)
   claim if succeeds { requests.parse(word, tolerance) == result }
 
-  requests.parse(word, tolerance) else fail bad_word(word)
+  requests.parse(word, tolerance) else fail bad_word(word, a_thickness)
 }
 
 fn QueryOptions.tolerance(self) -> Tolerance {
@@ -202,15 +205,13 @@ fn QueryOptions.tolerance(self) -> Tolerance {
 fn last_value(values: [cli.AnyText]) -> Length? {
   var last: Length? = none
   for value in values {
-    last = lengths.parse(value.text()) else fail bad_word(value.text())
+    last = lengths.parse(value.text()) else fail bad_word(value.text(), a_tolerance)
   }
 
   last
 }
 
-fn bad_word(word: Str) -> Stopped {
-  Stopped { message: "\"{word}\" isn't a whole number of microns" }
-}
+fn bad_word(word: Str, wanted: Str) -> Stopped { Stopped { message: "\"{word}\" isn't {wanted}" } }
 
 fn load(file: cli.File) -> Table {
   // A table only comes from a whole file, by way of the checks for damage.
