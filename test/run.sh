@@ -48,6 +48,14 @@ expect_text err "the output couldn't be written"
 expect_text out '2000: 4 pieces, 4 x 500'
 [ "$(tail -n 1 out)" = 'exit code 1' ]
 
+# A table that's lost on standard output is lost output, and not a refusal.
+compile_to_full_disk() { "$PROGRAM" compile 50 75 --out /dev/stdout > /dev/full; }
+expect_exit 101 compile_to_full_disk
+expect_text err "the output couldn't be written"
+
+{ "$PROGRAM" compile 2539 2540 --out /dev/stdout || echo "exit code $?" > out; } | head -c 1 > first
+expect_text out 'exit code 141'
+
 # Input that can't be read isn't taken for an empty list.
 expect_exit 2 "$PROGRAM" query room.shims < .
 expect_text err 'standard input'
