@@ -35,4 +35,4 @@ My *range* is the thickness that I asked for, with its tolerance on each side. I
 - A query reports lost output when it ends, and doesn't stop early for it.
 - A table comes from someone I trust, so it has to show damage, but not forgery.
 - `compile` replaces the file at `--out`, whether or not it's a table. If it's interrupted, the file is the old one or the new one.
-- If `--out` leads to standard output, as `/dev/stdout` does, the table is all that's written there, with no summary.
+- If `--out` is the name of the file that standard output goes to, as in `--out t > t`, there's no summary. That file is still replaced by a save, so a failure exits with 2.

@@ -26,6 +26,8 @@ Build it with `stet build -o tmp/shims`. Then:
 | 102 | The system refused the memory for the table |
 | 141 | The output's reader closed the pipe, as `head` does |
 
+`compile --out /dev/stdout` writes the table to standard output, with no summary. If it's lost there, the exit code is 101 or 141, as for any other output. That goes for `/dev/fd/1` too, and for another stream's name, such as `/dev/fd/3`, if it leads to the same place. Every other save that fails exits with 2. A named pipe, the shell's `>(…)`, `/proc/self/fd/1` and a link to `/dev/stdout` are refused, with 2.
+
 ## Tolerances
 A tolerance says how far under the thickness a stack may be, and how far over. Each side may have any number of digits, and a unit. There are two ways to give one:
 - `--under N`, `--over N` and `--within N` apply to every thickness. `--within` sets both sides, but `--under` or `--over` wins for its own. A side that nothing sets is 0.
@@ -107,7 +109,7 @@ For any sizes (see `compile` in src/stacks.stet and src/main.stet):
 - Each limit is checked before the work that it guards is begun.
 - If the sizes are refused, as invalid or as too large, no file is made or changed.
 - The best stacks repeat from the table's repeat point, and from no earlier one. The table ends there, rounded up to a block of 64 choices, and a choice takes only the bits that it takes to count the sizes.
-- The bytes that are saved read back as the same table, for just the sizes that were given.
+- The bytes that are saved or printed read back as the same table, for just the sizes that were given.
 
 For any table that `compile` made, any thickness and any tolerance (see `is_right_within` in src/ranges.stet). These rules are about your exact range, with its fractions of a micron:
 - There's an answer.
@@ -131,7 +133,7 @@ For the query command (see `query` in src/main.stet, `parse` in src/requests.ste
 For every command (see `main` in src/main.stet):
 - It can't panic.
 - It never exits with 0 if a thickness was impossible, and exits with 1 only if one was. Exit code 0 should also mean that nothing was refused and the table was saved, but that's only tested.
-- If an answer or a summary couldn't be written, it exits with 101, unless a closed pipe has already ended it.
+- If an answer, a summary or a table that it printed couldn't be written, it exits with 101, unless a closed pipe has already ended it. Which names at `--out` make it print the table is only tested.
 
 A file is refused unless its checksum matches. Even if it was forged with a good checksum, a lookup ends, and a stack is made of the file's sizes, is in the range and adds up to what its line says. But a forged file may give a stack that isn't the best, wrongly say "impossible", or offer a neighbor that can't be made.
 
@@ -151,4 +153,4 @@ These are only tested:
 - That the same sizes in another order, or with repeats, give the very same file.
 - That a wide tolerance is quick with the inch sizes. The times above were measured by hand, and so was the speed of queries in microns against the program before it had units.
 - The summary that `compile` and `show` print, the help, and the messages, such as the one that gives a refusal's count.
-- That a refusal exits with 2, and that a refusal of sizes prints nothing but its message.
+- That a refusal or a failed save exits with 2, that a closed pipe exits with 141, and that a refusal of sizes prints nothing but its message.

@@ -73,11 +73,16 @@ fn main() -> u8 {
     run returned _ and Table.answer_within returned :impossible(_)
   }
 
-  // However the command ends, each line that it printed was written, or the exit code says not.
+  // However the command ends, each line or table that it printed was written, or the exit code
+  // says not.
   claim after Console.print(_) returned _ { Stdout.flush returned :done or result == 101 }
+  claim after Stdout.write(_) returned _ { Stdout.flush returned :done or result == 101 }
 
   // Rule 9: a refusal of the sizes saves nothing, and only a save changes a file.
-  claim if cli.read failed _ or stacks.compile failed _ { io.save never called }
+  claim if cli.read failed _ or stacks.compile failed _ {
+    io.save never called and Stdout.write never called
+  }
+
   claim never uses files except [files.read, io.save]
 
   claim never panics except ["deep recursion"]  // big recurses, on halves of its numbers.
@@ -116,7 +121,15 @@ fn compile(sizes: SizeList, out: cli.File) {
       and made == saved
   }
 
-  claim if succeeds { io.save returned _ }
+  claim before Stdout.write(contents) {
+    table_file.decode(contents) returns saved
+      and saved.is_genuine()
+      and saved.sizes.are(sizes)
+      and last stacks.compile returned made
+      and made == saved
+  }
+
+  claim if succeeds { io.save returned _ or Stdout.write returned _ }
 
   // It only stops for sizes that break a limit, or a file that can't be saved.
   claim if fails {
@@ -127,8 +140,21 @@ fn compile(sizes: SizeList, out: cli.File) {
 
   // If the table goes to standard output, a summary there would become part of it.
   is_standard_output = io.is_same_file(out.path(), "/dev/stdout") catch e { fail stopped_by(e) }
-  io.save(out.path(), table_file.encode(compiled)) catch e { fail stopped_by(e) }
+  file = table_file.encode(compiled)
+  if is_standard_output and names_a_stream(out.text()) {
+    Stdout.write(file)  // If it's lost, the command ends as it does for any other output.
+  } else {
+    io.save(out.path(), file) catch e { fail stopped_by(e) }
+  }
+
   if not is_standard_output { Console.print(report.summary(compiled)) }
+}
+
+// Whether this is the system's name for an open stream. Any other name for standard output is its
+// file's own, which a save replaces, or a link's or a named pipe's, which a save refuses.
+fn names_a_stream(path: Str) -> Bool {
+  names = path.split('/').filter(name => name != "" and name != ".")
+  path.starts_with("/") and names is ["dev", "stdin" | "stdout" | "stderr"] | ["dev", "fd", _]
 }
 
 // Returns whether every thickness was possible.
