@@ -92,6 +92,20 @@ Thick sizes that nearly match are the usual cause of a refusal, so try leaving o
 
 A table that's already saved opens and answers, however large it is.
 
+### Which sizes are slow to compile
+The limits don't bound the time, which can be minutes or more. Each size is tried for every choice, so the time grows with the number of sizes times the number of choices. A size of under 64 steps takes about ten times as long as a thicker one. So the slow sets have many sizes, thin ones above all, along with either of these:
+- Thick sizes that nearly match, which make many choices.
+- One very thick size, since there's a choice for each of its steps. The table may still be small.
+
+| Sizes | Choices | Table | Memory | Time |
+|-|-|-|-|-|
+| Sixteen inch sizes, from 25 to 25,400 | 26,804 | 17 KB | under 20 MB | under 0.1 s |
+| 25,399 and 25,400 | 645 million | 161 MB | 320 MB | 0.7 s |
+| 64 to 126, with 31,000 and 31,001 | 957 million | 837 MB | 1.6 GB | 7 s |
+| 1 to 63, with 31,000 and 31,001 | 959 million | 839 MB | 1.6 GB | 40 to 85 s |
+| 1 to 100, with 10,000,000 | 10 million | 9 MB | 90 MB | 12 to 40 s |
+| 1 to 1,000, with 10,000,000 | 10 million | 13 MB | 90 MB | 2 minutes or more |
+
 ## How it works
 - Every stack is a multiple of the *step*, the sizes' greatest common divisor, so the table counts in steps (src/sizes.stet).
 - Shortest paths over the remainders of the thickest plate find the *repeat point*. From there on, each best stack is an earlier one with one more thickest plate (src/remainders.stet).
@@ -100,7 +114,7 @@ A table that's already saved opens and answers, however large it is.
 - With a tolerance, it first counts the pieces for each step within one thickest plate of the range's low end. Any thicker stack could spare a shim (src/ranges.stet).
 - Millimeters and inches are kept exact, as a count of *ticks*, which are tenths of a micron, or hundredths, or as fine as the digits need (src/lengths.stet). The search takes the whole microns that are inside the range (src/requests.stet).
 
-Sixteen inch sizes from 25 to 25,400 make a table of 17 KB, which answers two million exact queries a second. Thick sizes that nearly match are the worst case: 25,399 and 25,400 take about a second to compile, and 161 MB. Compiling or reading a table needs twice its size in memory, and compiling also needs 8 bytes for each step of the thickest plate.
+Sixteen inch sizes from 25 to 25,400 make a table of 17 KB, which answers two million exact queries a second. Compiling or reading a table needs twice its size in memory, and compiling also needs 8 bytes for each step of the thickest plate.
 
 ## What's proved
 For any sizes (see `compile` in src/stacks.stet and src/main.stet):
