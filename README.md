@@ -93,9 +93,9 @@ Thick sizes that nearly match are the usual cause of a refusal, so try leaving o
 A table that's already saved opens and answers, however large it is.
 
 ### Which sizes are slow to compile
-The limits don't bound the time, which can be minutes or more. Each size is tried for every choice, so the time grows with the number of sizes times the number of choices. A size of under 64 steps takes about ten times as long as a thicker one. So the slow sets have many sizes, thin ones above all, along with either of these:
-- Thick sizes that nearly match, which make many choices.
-- One very thick size, since there's a choice for each of its steps. The table may still be small.
+The limits don't bound the time, which can be minutes or more, since it grows with the number of sizes. The slow sets have many sizes, along with either of these:
+- Thick sizes that nearly match. They make many choices, and each size is tried for every one. A size of under 64 steps takes about ten times as long there as a thicker one.
+- One very thick size. Each of the others is tried for every one of its steps, which is slow even if the table is small.
 
 | Sizes | Choices | Table | Memory | Time |
 |-|-|-|-|-|
