@@ -78,7 +78,7 @@ fn main() -> u8 {
   claim after Console.print(_) returned _ { Stdout.flush returned :done or result == 101 }
   claim after Stdout.write(_) returned _ { Stdout.flush returned :done or result == 101 }
 
-  // Rule 9: a refusal of the sizes saves nothing, and only a save changes a file.
+  // Rule 8: a refusal of the sizes saves nothing, and only a save changes a file.
   claim if cli.read failed _ or stacks.compile failed _ {
     io.save never called and Stdout.write never called
   }

@@ -21,7 +21,7 @@ data Candidate {
   distance: Int,  // in half microns
 }
 
-// Rules 1 to 4 of NOTES.md, and the rules for ties. It knows nothing of steps, rows or tables.
+// Rules 1 to 3 of NOTES.md, and the rules for ties. It knows nothing of steps, rows or tables.
 pub spec fn is_right_within(answer: Answer, sizes: Sizes, request: Request) -> Bool {
   match answer {
     :stack(layers) => is_right(answer, sizes, total_microns(layers))

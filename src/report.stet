@@ -69,7 +69,7 @@ spec fn shown_ends(request: Request) -> (Int, Int)? {
   (request.thinnest(), request.thickest())
 }
 
-// Rule 12: whatever a line calls impossible was asked for, can't be made, and isn't then offered.
+// Rule 3: whatever a line calls impossible was asked for, can't be made, and isn't then offered.
 pub proof fn shown_range_is_impossible(sizes: Sizes, request: Request, answer: Answer) {
   require stacks.is_right_within(answer, sizes, request)
   claim if answer is :impossible(nearest) and shown_ends(request) is some((from, to)) {

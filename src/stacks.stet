@@ -51,7 +51,7 @@ pub spec fn total_microns(layers: [Layer]) -> Int {
 
 pub spec fn total_pieces(layers: [Layer]) -> Int { layers.sum(layer => layer.count.value()) }
 
-// Rules 1 to 4 of NOTES.md for one exact thickness, and the rule for ties. It knows nothing of
+// Rules 1 to 3 of NOTES.md for one exact thickness, and the rule for ties. It knows nothing of
 // steps, remainders or tables.
 pub spec fn is_right(answer: Answer, sizes: Sizes, microns: Int) -> Bool {
   match answer {
@@ -129,14 +129,14 @@ pub fn compile(sizes: Sizes) -> Table {
   proved require has_no_common_divisor(sizes.in_steps)
   claim if succeeds { result.sizes == sizes and result.is_genuine() }
 
-  // Rule 6: the table ends with the block that has the earliest repeat point.
+  // Rule 5: the table ends with the block that has the earliest repeat point.
   claim if succeeds {
     optimum.is_repeat_point(sizes.in_steps, result.repeat_point)
       and result.choices.size() < result.repeat_point + 64
       and result.choices.width == sizes.in_steps.size.bit_width()
   }
 
-  // Rule 8: sizes are refused exactly when they break a limit. The limits are README.md's.
+  // Rule 7: sizes are refused exactly when they break a limit. The limits are README.md's.
   claim every point: Int {
     if optimum.is_repeat_point(sizes.in_steps, point) {
       fails == (sizes.in_steps[0] > 10_000_000 or point > 1_000_000_000)

@@ -1,7 +1,7 @@
 // Why the units that a request was written in make no difference to its stack.
 part of stacks
 
-// Rule 10. The rules leave one right stack, and they only depend on the lengths.
+// Rule 9. The rules leave one right stack, and they only depend on the lengths.
 pub proof fn units_make_no_difference(sizes: Sizes, a: Request, b: Request, x: Answer, y: Answer) {
   require a.has_lengths_of(b), is_right_within(x, sizes, a), is_right_within(y, sizes, b)
   claim (x is :stack(_)) == (y is :stack(_))
