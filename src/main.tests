@@ -61,6 +61,26 @@ test "a query prints each stack, thickest layer first" with scenarios {
   })
 }
 
+test "compile replaces a table, and the new one answers far past its repeat point" with scenarios {
+  with_room(() => {
+    expect run_command("compile 3 5 7 100 --out room") == CommandResult {
+      stdout: "sizes: 100 7 5 3\nstep: 1\nrepeats from: 105\nchoices: 105, of 3 bits each\n",
+    }
+
+    expect run_command("query room 10 100010 4 104 100004") == CommandResult {
+      exit_code: 1,
+      stdout: """
+        10: 2 pieces, 1 x 7 + 1 x 3
+        100010: 1002 pieces, 1000 x 100 + 1 x 7 + 1 x 3
+        4: impossible, nearest are 3 and 5
+        104: 16 pieces, 14 x 7 + 2 x 3
+        100004: 1015 pieces, 999 x 100 + 14 x 7 + 2 x 3
+
+        """,
+    }
+  })
+}
+
 test "an impossible thickness exits with 1, after the others are answered" with scenarios {
   with_room(() => {
     expect run_command("query room 25 810 50") == CommandResult {
@@ -469,6 +489,24 @@ test "each option has its own unit, whatever the thickness has" with scenarios {
   })
 }
 
+test "a plain thickness is printed in microns, even if an option has finer digits" with scenarios {
+  options = "--within 500 --within .0005in"
+  with_room(() => {
+    expect run_command("query room {options} 0812 813 25 10 .0625mm .0626mm") == CommandResult {
+      exit_code: 1,
+      stdout: """
+        812: 2 pieces, 2 x 400, makes 800, 12 under
+        813: 6 pieces, 1 x 500 + 3 x 75 + 2 x 50, makes 825, 12 over
+        25: impossible from 13 to 37, nearest are 0 and 50
+        10: 0 pieces, makes 0, 10 under
+        .0625mm: 1 piece, 1 x 50, makes 50, 13 under
+        .0626mm: 1 piece, 1 x 75, makes 75, 12 over
+
+        """,
+    }
+  })
+}
+
 // Returns what follows the thickness on its line. The lengths are in hundredths of a micron.
 fn models_ending(
   sizes: [ShimSize],
@@ -548,6 +586,16 @@ test "standard input is read only if there are no operands" with scenarios {
       stdout: "50: 1 piece, 1 x 50\n400: 1 piece, 1 x 400\n800: 2 pieces, 2 x 400\n",
     }
 
+    expect run_command("query room", input: "50\r\n\r\n  0.4mm\t790+10-0\r\n0") == CommandResult {
+      stdout: """
+        50: 1 piece, 1 x 50
+        0.4mm: 1 piece, 1 x 400
+        790: 2 pieces, 2 x 400, makes 800, 10 over
+        0: 0 pieces
+
+        """,
+    }
+
     expect run_command("query room 50", input: "400").stdout == "50: 1 piece, 1 x 50\n"
     expect run_command("query room") == CommandResult {}
   })
@@ -613,14 +661,15 @@ test "a refusal shows each form that's taken in the word's place, and no other" 
 
 test "the order of the sizes and their repeats don't matter" with scenarios {
   with_room(() => {
-    expect run_command("compile 400 50 500 75 50 -o other").exit_code == 0
+    expect run_command("compile 400 50 500 75 50 -o other")
+      == CommandResult { stdout: room_summary }
     expect read_file_bytes("other") == read_file_bytes("room")
   })
 }
 
 test "a bad size leaves the old table alone" with scenarios {
   with_room(() => {
-    for sizes in ["", "0", "50 -5", "12.5", "thin", "1000000001"] {
+    for sizes in ["", "0", "50 0", "50 -5", "12.5", "thin", "1000000001"] {
       refused = run_command("compile {sizes} --out room")
       expect refused.exit_code == 2 and refused.stdout == ""
     }
@@ -659,6 +708,7 @@ test "a file that can't be used is named" with scenarios {
     expect run_command("show gone") == stopped("gone: no such file or folder")
     expect run_command("show notes") == stopped("notes: it isn't a shim table")
     expect run_command("show torn") == stopped("torn: it's damaged, so compile it again")
+    expect run_command("query torn 800") == stopped("torn: it's damaged, so compile it again")
     expect run_command("compile 50 --out gone/room") == stopped("gone/room: no such file or folder")
   })
 }
