@@ -3,7 +3,7 @@ import crc
 import server/scenarios {
   CommandResult, check_all_or_nothing, check_concurrent, read_file_bytes, run_command, write_file,
 }
-import ./model { SmallSizes }
+import ./model { Query, SmallSizes, Toolroom }
 
 type SmallThickness = Int where 0 <= it <= 3000
 type Side = Int where 0 <= it <= 200
@@ -95,53 +95,24 @@ test "an impossible thickness exits with 1, after the others are answered" with 
   })
 }
 
-fn models_summary(sizes: [ShimSize]) -> Text {
-  var step = sizes[0]
-  while sizes.any(size => size % step != 0) { step -= 1 }
-
-  point = model.repeat_point(sizes.map(size => ShimSize(size / step)))
-  bits = match sizes.size {
-    1 => "1 bit"
-    2..=3 => "2 bits"
-    4..=7 => "3 bits"
-    else => "4 bits"
-  }
-
-  listed = sizes.map(size => "{size}").join(" ")
-  "sizes: {listed}\nstep: {step}\nrepeats from: {point * step}\nchoices: {point}, of {bits} each\n"
-}
-
-fn models_line(sizes: [ShimSize], best: [List<Size>?], microns: Size) -> Text {
-  counts = best[microns] else {
-    var below = microns, above = microns
-    while best[below] is none { below -= 1 }
-    while best[above] is none { above += 1 }
-    return "{microns}: impossible, nearest are {below} and {above}\n"
-  }
-
-  if microns == 0 { return "0: 0 pieces\n" }
-  var layers = List<Text>()
-  for i, count in counts {
-    if count > 0 { layers.push("{count} x {sizes[i]}") }
-  }
-
-  plural = if counts.sum() > 1 { "s" } else { "" }
-  "{microns}: {counts.sum()} piece{plural}, {layers.join(" + ")}\n"
+// Compiles the sizes and queries the words, and expects the model's summary and these lines.
+fn expect_output(given: SmallSizes, room: Toolroom, options: Str, words: [Text], lines: [Text]) {
+  scenarios.run(main, autostart: false, () => {
+    expect run_command("compile {given.map(size => "{size}").join(" ")} --out table")
+      == CommandResult { stdout: room.summary() }
+    expect run_command("query table {options}", input: words.join("\n")) == CommandResult {
+      exit_code: if lines.any(line => line.contains("impossible")) { 1 } else { 0 },
+      stdout: lines.join(""),
+    }
+  })
 }
 
 test "the whole output matches the model's" (given: SmallSizes, asked: List<SmallThickness>)
     with scenarios {
-  sizes = model.thickest_first(model.widened(given))
-  best = model.best_stacks(sizes, 3200)
-  scenarios.run(main, autostart: false, () => {
-    expect run_command("compile {given.map(size => "{size}").join(" ")} --out table")
-      == CommandResult { stdout: models_summary(sizes) }
-    expect run_command("query table", input: asked.map(microns => "{microns}").join("\n"))
-      == CommandResult {
-        exit_code: if asked.any(microns => best[microns] is none) { 1 } else { 0 },
-        stdout: asked.map(microns => models_line(sizes, best, microns)).join(""),
-      }
-  })
+  room = Toolroom(model.widened(given), 3200)
+  words = asked.map(thickness => "{thickness}")
+  lines = asked.map(thickness => room.line("{thickness}", Query { thickness }))
+  expect_output(given, room, "", words, lines)
 }
 
 test "--within gives each thickness the best stack in its range" with scenarios {
@@ -263,52 +234,19 @@ test "a query stops at a tolerance that isn't a plus part and then a minus part"
   })
 }
 
-fn models_line_within(
-  sizes: [ShimSize],
-  best: [List<Size>?],
-  microns: Size,
-  under: Size,
-  over: Size,
-) -> Text {
-  made = model.best_in_range(best, microns, under, over) else {
-    line = models_line(sizes, best, microns)
-    if under + over == 0 { return line }
-    return line.replace("impossible", "impossible from {microns - under} to {microns + over}")
-  }
-
-  stack = models_line(sizes, best, made).trim_prefix("{made}").trim_end()
-  if made < microns {
-    return "{microns}{stack}, makes {made}, {microns - made} under\n"
-  }
-
-  if made > microns {
-    return "{microns}{stack}, makes {made}, {made - microns} over\n"
-  }
-
-  "{microns}{stack}\n"
-}
-
 test "the whole output matches the model's, with a tolerance" (
   given: SmallSizes,
   asked: List<SmallThickness>,
   under: Side,
   over: Side,
 ) with scenarios {
-  sizes = model.thickest_first(model.widened(given))
-  best = model.best_stacks(sizes, 3400)
-  words = asked.flat_map(microns => ["{microns}", "{microns}+{under}-{over}"])
-  lines = asked.flat_map(microns => [
-    models_line_within(sizes, best, microns, under, over),
-    models_line_within(sizes, best, microns, over, under),
+  room = Toolroom(model.widened(given), 3400)
+  words = asked.flat_map(thickness => ["{thickness}", "{thickness}+{under}-{over}"])
+  lines = asked.flat_map(thickness => [
+    room.line("{thickness}", Query { thickness, under, over }),
+    room.line("{thickness}", Query { thickness, under: over, over: under }),
   ])
-  scenarios.run(main, autostart: false, () => {
-    expect run_command("compile {given.map(size => "{size}").join(" ")} --out table").exit_code == 0
-    expect run_command("query table --under {under} --over {over}", input: words.join("\n"))
-      == CommandResult {
-        exit_code: if lines.any(line => line.contains("impossible")) { 1 } else { 0 },
-        stdout: lines.join(""),
-      }
-  })
+  expect_output(given, room, "--under {under} --over {over}", words, lines)
 }
 
 test "a thickness with a unit begins its line as it was written" with scenarios {
@@ -507,32 +445,6 @@ test "a plain thickness is printed in microns, even if an option has finer digit
   })
 }
 
-// Returns what follows the thickness on its line. The lengths are in hundredths of a micron.
-fn models_ending(
-  sizes: [ShimSize],
-  best: [List<Size>?],
-  thickness: Size,
-  under: Size,
-  over: Size,
-) -> Text {
-  made = model.best_in_range(best, thickness, under, over, parts: 100) else {
-    (below, above) = model.neighbors(best, thickness, parts: 100)
-    nearest = "nearest are {below} and {above}\n"
-    var inside = List<Int>()
-    for microns in below..=above {
-      if thickness - under <= microns * 100 <= thickness + over { inside.push(microns) }
-    }
-
-    if under + over == 0 or inside.is_empty() { return ": impossible, {nearest}" }
-    return ": impossible from {inside[0]} to {inside[inside.size - 1]}, {nearest}"
-  }
-
-  stack = models_line(sizes, best, made).trim_prefix("{made}").trim_end()
-  miss = made * 100 - thickness
-  if miss == 0 { return "{stack}\n" }
-  "{stack}, makes {made}, {(miss.abs() + 50) / 100} {if miss < 0 { "under" } else { "over" }}\n"
-}
-
 fn in_inches(count: Size) -> Text { ".{count.zero_pad(4)}" }
 
 fn in_millimeters(count: Size) -> Text {
@@ -545,8 +457,7 @@ test "the whole output matches the model's, whichever units the lengths are in" 
   under: InchSide,
   over: InchSide,
 ) with scenarios {
-  sizes = model.thickest_first(model.widened(given))
-  best = model.best_stacks(sizes, 3400)
+  room = Toolroom(model.widened(given), 3400)
   var words = List<Text>(), lines = List<Text>()
   for count in asked {
     inches = in_inches(count)
@@ -558,18 +469,13 @@ test "the whole output matches the model's, whichever units the lengths are in" 
       "{millimeters}+{in_millimeters(over)}-{in_millimeters(under)}mm",
     ])
 
-    ending = models_ending(sizes, best, count * 254, under * 254, over * 254)
-    lines.push("{inches}in{ending}".repeat(2) + "{millimeters}mm{ending}".repeat(2))
+    query = Query { thickness: count * 254, under: under * 254, over: over * 254, parts: 100 }
+    lines.push(room.line("{inches}in", query).repeat(2))
+    lines.push(room.line("{millimeters}mm", query).repeat(2))
   }
 
   options = "--under {in_inches(under)}in --over {in_millimeters(over)}mm"
-  scenarios.run(main, autostart: false, () => {
-    expect run_command("compile {given.map(size => "{size}").join(" ")} --out table").exit_code == 0
-    expect run_command("query table {options}", input: words.join("\n")) == CommandResult {
-      exit_code: if lines.any(line => line.contains("impossible")) { 1 } else { 0 },
-      stdout: lines.join(""),
-    }
-  })
+  expect_output(given, room, options, words, lines)
 }
 
 test "a thickness may have any number of digits" with scenarios {

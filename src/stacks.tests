@@ -1,4 +1,4 @@
-import ./model { SmallSizes }
+import ./model { Query, SmallSizes, Toolroom }
 
 type Scale = Int where 1 <= it <= 4
 type Side = Int where 0 <= it <= 700
@@ -63,14 +63,11 @@ test "of two stacks that tie, the answer has more of the thicker shims" {
     == stack_of([(1000, 100), (1, 7), (1, 3)])
 }
 
-fn models_answer(sizes: [ShimSize], best: [List<Size>?], microns: Size) -> Answer? {
-  if best[microns] is some(counts) {
-    layers = List.filled_by(sizes.size, i => (counts[i], Int(sizes[i])))
-    return stack_of(layers.filter(((count, _)) => count > 0))
+fn models_answer(room: Toolroom, query: Query) -> Answer {
+  match room.answer(query) {
+    :stack(layers) => stack_of(layers)
+    :impossible(below, above) => between(below, above)
   }
-
-  below = try best[..microns].find_last_where(stack => stack is not none)
-  between(below, microns + try best[microns..].find_where(stack => stack is not none))
 }
 
 test "answers match the model for every set of sizes up to 10" {
@@ -78,9 +75,9 @@ test "answers match the model for every set of sizes up to 10" {
   for members in 1..1 << 10 {
     sizes = all_sizes.filter(size => (members >> (size - 1)) & 1 == 1)
     compiled = compile(Sizes(sizes))
-    best = model.best_stacks(sizes, 130)
+    room = Toolroom(sizes, 130)
     for microns in 0..120 {
-      expect compiled.answer(nat(microns)) == models_answer(sizes, best, microns)
+      expect compiled.answer(nat(microns)) == models_answer(room, Query { thickness: microns })
     }
   }
 }
@@ -92,11 +89,10 @@ test "answers match the model near 0, around the repeat point and beyond it" (
   given = small_sizes.map(size => ShimSize(size * scale))
   compiled = compile(Sizes(given))
   point = compiled.repeat_point * compiled.sizes.step
-  sizes = model.thickest_first(given)
-  best = model.best_stacks(sizes, point + 3000)
+  room = Toolroom(given, point + 3000)
   for middle in [50, point / 2, point, point + 2000] {
     for microns in max(middle - 50, 0)..middle + 50 {
-      expect compiled.answer(nat(microns)) == models_answer(sizes, best, microns)
+      expect compiled.answer(nat(microns)) == models_answer(room, Query { thickness: microns })
     }
   }
 }
@@ -138,16 +134,9 @@ test "a tolerance on each side of 64 bits" {
   }) == stack_of([(1, 500), (2, 400)])
 }
 
-fn expect_models_choice(
-  compiled: Table,
-  best: [List<Size>?],
-  microns: Size,
-  under: Size,
-  over: Size,
-) {
-  sizes = compiled.sizes.in_microns().map(size => ShimSize(size))
-  made = model.best_in_range(best, microns, under, over) else microns
-  expect compiled.answer_within(within(microns, under, over)) == models_answer(sizes, best, made)
+fn expect_models_choice(compiled: Table, room: Toolroom, thickness: Size, under: Size, over: Size) {
+  expect compiled.answer_within(within(thickness, under, over))
+    == models_answer(room, Query { thickness, under, over })
 }
 
 test "ranges match the model for every set of sizes up to 6 steps" {
@@ -156,10 +145,10 @@ test "ranges match the model for every set of sizes up to 6 steps" {
   for members in 1..1 << 6 {
     sizes = all_sizes.filter(size => (members >> (size / step - 1)) & 1 == 1)
     compiled = compile(Sizes(sizes))
-    best = model.best_stacks(sizes, 40 * step + 30)
+    room = Toolroom(sizes, 40 * step + 30)
     for microns in 0..40 * step {
       for under in [0, 1, 2, 5, 20] {
-        for over in [0, 1, 2, 5, 20] { expect_models_choice(compiled, best, microns, under, over) }
+        for over in [0, 1, 2, 5, 20] { expect_models_choice(compiled, room, microns, under, over) }
       }
     }
   }
@@ -174,10 +163,10 @@ test "ranges match the model near 0, around the repeat point and beyond it" (
   given = small_sizes.map(size => ShimSize(size * scale))
   compiled = compile(Sizes(given))
   point = compiled.repeat_point * compiled.sizes.step
-  best = model.best_stacks(model.thickest_first(given), point + 3500)
+  room = Toolroom(given, point + 3500)
   for middle in [10, point / 2, point, point + under, point + 2000] {
     for microns in max(middle - 10, 0)..middle + 10 {
-      expect_models_choice(compiled, best, microns, under, over)
+      expect_models_choice(compiled, room, microns, under, over)
     }
   }
 }
@@ -210,19 +199,12 @@ test "ranges in tenths of a micron match the model for every set of sizes up to 
   for members in 1..1 << 4 {
     sizes = all_sizes.filter(size => (members >> (size / step - 1)) & 1 == 1)
     compiled = compile(Sizes(sizes))
-    best = model.best_stacks(sizes, 15 * step + 20)
+    room = Toolroom(sizes, 15 * step + 20)
     for tenths in 0..150 * step {
       for under in [0, 3, 15, 68] {
         for over in [0, 2, 15, 141] {
-          expected = match model.best_in_range(best, tenths, under, over, parts: 10) {
-            some(made) => models_answer(sizes, best, made)
-            none => {
-              (below, above) = model.neighbors(best, tenths, parts: 10)
-              between(below, above)
-            }
-          }
-
-          expect compiled.answer_within(in_tenths(tenths, under, over)) == expected
+          expect compiled.answer_within(in_tenths(tenths, under, over))
+            == models_answer(room, Query { thickness: tenths, under, over, parts: 10 })
         }
       }
     }
