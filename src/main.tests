@@ -1,20 +1,10 @@
-// These tests run the real main on a simulated machine.
+// These tests run the real main on a simulated machine. They're grouped by subject, and a helper
+// that only one group uses is in that group.
 import crc
 import server/scenarios {
   CommandResult, check_all_or_nothing, check_concurrent, read_file_bytes, run_command, write_file,
 }
 import ./model { Query, SmallSizes, Toolroom }
-
-type SmallThickness = Int where 0 <= it <= 3000
-type Side = Int where 0 <= it <= 200
-
-// These count ten-thousandths of an inch, each of which is 2.54 microns.
-type InchThickness = Int where 0 <= it <= 1100
-type InchSide = Int where 0 <= it <= 80
-
-// With any thicker size that shares no factor, one of these breaks a limit.
-type ManySteps = Int where 31_623 <= it <= 50_000
-type Step = Int where 1 <= it <= 40
 
 // The last best stack with no 500 in it is 4 x 400 + 1 x 75, which makes 1675.
 const room_summary =
@@ -32,32 +22,11 @@ fn stopped(message: Str) -> CommandResult {
   CommandResult { exit_code: 2, stderr: "shims: {message}\n" }
 }
 
-fn bad_thickness(word: Str) -> CommandResult {
-  stopped("\"{word}\" isn't a thickness, such as 800, 0.8mm, .032in or 800+5-10")
-}
-
-fn bad_tolerance(word: Str) -> CommandResult {
-  stopped("\"{word}\" isn't a tolerance, such as 25, 0.02mm or .001in")
-}
+// ---- Compiling ----
 
 test "show describes the table that was saved" with scenarios {
   with_room(() => {
     expect run_command("show room") == CommandResult { stdout: room_summary }
-  })
-}
-
-test "a query prints each stack, thickest layer first" with scenarios {
-  with_room(() => {
-    expect run_command("query room 800 1725 75 0 00500") == CommandResult {
-      stdout: """
-        800: 2 pieces, 2 x 400
-        1725: 6 pieces, 3 x 500 + 3 x 75
-        75: 1 piece, 1 x 75
-        0: 0 pieces
-        500: 1 piece, 1 x 500
-
-        """,
-    }
   })
 }
 
@@ -81,6 +50,69 @@ test "compile replaces a table, and the new one answers far past its repeat poin
   })
 }
 
+test "the order of the sizes and their repeats don't matter" with scenarios {
+  with_room(() => {
+    expect run_command("compile 400 50 500 75 50 -o other")
+      == CommandResult { stdout: room_summary }
+    expect read_file_bytes("other") == read_file_bytes("room")
+  })
+}
+
+test "a bad size leaves the old table alone" with scenarios {
+  with_room(() => {
+    for sizes in ["", "0", "50 0", "50 -5", "12.5", "thin", "1000000001"] {
+      refused = run_command("compile {sizes} --out room")
+      expect refused.exit_code == 2 and refused.stdout == ""
+    }
+
+    expect run_command("show room").stdout == room_summary
+  })
+}
+
+// With any thicker size that shares no factor, one of these breaks a limit.
+type ManySteps = Int where 31_623 <= it <= 50_000
+type Step = Int where 1 <= it <= 40
+
+// For a pair, the last best stack with no thick plate has one less thin shim than that has steps.
+test "a pair that breaks a limit is told its number, and changes no file" (
+  thin: ManySteps,
+  step: Step,
+) with scenarios {
+  with_room(() => {
+    saved = read_file_bytes("room")
+    for thick in [thin + 1, 2 * thin - 1, 400 * thin + 1] {
+      message = if thick > 10_000_000 {
+        "the thickest size is {thick} steps, and the limit is 10000000"
+      } else {
+        "these sizes need {(thick - 1) * thin + 1} choices, and the limit is 1000000000"
+      }
+
+      for out in ["room", "new"] {
+        expect run_command("compile {thin * step} {thick * step} --out {out}") == stopped(message)
+      }
+    }
+
+    expect read_file_bytes("room") == saved and read_file_bytes("new") is none
+  })
+}
+
+// ---- Exact queries ----
+
+test "a query prints each stack, thickest layer first" with scenarios {
+  with_room(() => {
+    expect run_command("query room 800 1725 75 0 00500") == CommandResult {
+      stdout: """
+        800: 2 pieces, 2 x 400
+        1725: 6 pieces, 3 x 500 + 3 x 75
+        75: 1 piece, 1 x 75
+        0: 0 pieces
+        500: 1 piece, 1 x 500
+
+        """,
+    }
+  })
+}
+
 test "an impossible thickness exits with 1, after the others are answered" with scenarios {
   with_room(() => {
     expect run_command("query room 25 810 50") == CommandResult {
@@ -95,25 +127,36 @@ test "an impossible thickness exits with 1, after the others are answered" with 
   })
 }
 
-// Compiles the sizes and queries the words, and expects the model's summary and these lines.
-fn expect_output(given: SmallSizes, room: Toolroom, options: Str, words: [Text], lines: [Text]) {
-  scenarios.run(main, autostart: false, () => {
-    expect run_command("compile {given.map(size => "{size}").join(" ")} --out table")
-      == CommandResult { stdout: room.summary() }
-    expect run_command("query table {options}", input: words.join("\n")) == CommandResult {
-      exit_code: if lines.any(line => line.contains("impossible")) { 1 } else { 0 },
-      stdout: lines.join(""),
-    }
+test "a thickness may have any number of digits" with scenarios {
+  zeros = "0".repeat(6000)
+  with_room(() => {
+    expect run_command("query room 5{zeros}800")
+      == CommandResult { stdout: "5{zeros}800: 1{zeros}2 pieces, 1{zeros}0 x 500 + 2 x 400\n" }
   })
 }
 
-test "the whole output matches the model's" (given: SmallSizes, asked: List<SmallThickness>)
-    with scenarios {
-  room = Toolroom(model.widened(given), 3200)
-  words = asked.map(thickness => "{thickness}")
-  lines = asked.map(thickness => room.line("{thickness}", Query { thickness }))
-  expect_output(given, room, "", words, lines)
+test "standard input is read only if there are no operands" with scenarios {
+  with_room(() => {
+    expect run_command("query room", input: "50\r\n\n 400\t800") == CommandResult {
+      stdout: "50: 1 piece, 1 x 50\n400: 1 piece, 1 x 400\n800: 2 pieces, 2 x 400\n",
+    }
+
+    expect run_command("query room", input: "50\r\n\r\n  0.4mm\t790+10-0\r\n0") == CommandResult {
+      stdout: """
+        50: 1 piece, 1 x 50
+        0.4mm: 1 piece, 1 x 400
+        790: 2 pieces, 2 x 400, makes 800, 10 over
+        0: 0 pieces
+
+        """,
+    }
+
+    expect run_command("query room 50", input: "400").stdout == "50: 1 piece, 1 x 50\n"
+    expect run_command("query room") == CommandResult {}
+  })
 }
+
+// ---- Tolerances ----
 
 test "--within gives each thickness the best stack in its range" with scenarios {
   with_room(() => {
@@ -160,18 +203,6 @@ test "with both sides 0, the lines are those of an exact query" with scenarios {
   })
 }
 
-test "an option's bad value is quoted before any answer, even if it's overridden" with scenarios {
-  option = each("--under", "--over", "--within")
-  with_room(() => {
-    for value in ["2.5", "-5", "+5", "", "-x", "5+1-1", "0.01MM", "5.mm", "in", "5+1-1mm"] {
-      refusal = bad_tolerance(value)
-      expect run_command("query room 800 {option} '{value}'") == refusal
-      expect run_command("query room {option} '{value}'") == refusal
-      expect run_command("query room 800 {option}={value} --within 1 --under 1 --over 1") == refusal
-    }
-  })
-}
-
 test "a thickness's own tolerance replaces the options, for it alone" with scenarios {
   input = "425 375\n450+50-50 460+60-60\n810+0-0\n775+25-0\n"
   with_room(() => {
@@ -214,40 +245,7 @@ test "a tolerance may have any number of digits" with scenarios {
   })
 }
 
-test "a query stops at a tolerance that isn't a plus part and then a minus part" with scenarios {
-  word = each(
-    "800+5",
-    "800-810",
-    "800-10+5",
-    "800+-5",
-    "800+5-",
-    "+5-10",
-    "800+5-10-1",
-    "800+5+1-10",
-    "800+2.5-1",
-  )
-  with_room(() => {
-    expect run_command("query room 790+10-0 {word} 500") == CommandResult {
-      ..bad_thickness(word),
-      stdout: "790: 2 pieces, 2 x 400, makes 800, 10 over\n",
-    }
-  })
-}
-
-test "the whole output matches the model's, with a tolerance" (
-  given: SmallSizes,
-  asked: List<SmallThickness>,
-  under: Side,
-  over: Side,
-) with scenarios {
-  room = Toolroom(model.widened(given), 3400)
-  words = asked.flat_map(thickness => ["{thickness}", "{thickness}+{under}-{over}"])
-  lines = asked.flat_map(thickness => [
-    room.line("{thickness}", Query { thickness, under, over }),
-    room.line("{thickness}", Query { thickness, under: over, over: under }),
-  ])
-  expect_output(given, room, "--under {under} --over {over}", words, lines)
-}
+// ---- Millimeters and inches ----
 
 test "a thickness with a unit begins its line as it was written" with scenarios {
   with_room(() => {
@@ -266,6 +264,46 @@ test "a thickness with a unit begins its line as it was written" with scenarios 
 
           """,
       }
+  })
+}
+
+test "a plain thickness is printed in microns, even if an option has finer digits" with scenarios {
+  options = "--within 500 --within .0005in"
+  with_room(() => {
+    expect run_command("query room {options} 0812 813 25 10 .0625mm .0626mm") == CommandResult {
+      exit_code: 1,
+      stdout: """
+        812: 2 pieces, 2 x 400, makes 800, 12 under
+        813: 6 pieces, 1 x 500 + 3 x 75 + 2 x 50, makes 825, 12 over
+        25: impossible from 13 to 37, nearest are 0 and 50
+        10: 0 pieces, makes 0, 10 under
+        .0625mm: 1 piece, 1 x 50, makes 50, 13 under
+        .0626mm: 1 piece, 1 x 75, makes 75, 12 over
+
+        """,
+    }
+  })
+}
+
+test "each option has its own unit, whatever the thickness has" with scenarios {
+  input = "0.81+0.02-0.01mm\n0.81+0.014-0.009mm\n700\n0.41mm\n.06+.005-.01in\n810+0-0\n"
+  with_room(() => {
+    expect run_command("query room --within 0.01mm --over .005in", input: input) == CommandResult {
+      exit_code: 1,
+      stdout: """
+        0.81mm: 2 pieces, 2 x 400, makes 800, 10 under
+        0.81mm: impossible from 801 to 824, nearest are 800 and 825
+        700: 2 pieces, 2 x 400, makes 800, 100 over
+        0.41mm: 1 piece, 1 x 400, makes 400, 10 under
+        .06in: 3 pieces, 3 x 500, makes 1500, 24 under
+        810: impossible, nearest are 800 and 825
+
+        """,
+    }
+
+    // That's 9.906 microns, which doesn't reach 800.
+    expect run_command("query room --under .00039in 810").stdout
+      == "810: impossible from 801 to 810, nearest are 800 and 825\n"
   })
 }
 
@@ -383,6 +421,47 @@ test "a number with a unit may have any number of digits" with scenarios {
   })
 }
 
+// ---- Bad words ----
+
+fn bad_thickness(word: Str) -> CommandResult {
+  stopped("\"{word}\" isn't a thickness, such as 800, 0.8mm, .032in or 800+5-10")
+}
+
+fn bad_tolerance(word: Str) -> CommandResult {
+  stopped("\"{word}\" isn't a tolerance, such as 25, 0.02mm or .001in")
+}
+
+test "a query stops at a word that isn't a thickness" with scenarios {
+  with_room(() => {
+    for word in ["-50", "+50", "12.5", "1,000", "5cm", "0.8MM", "1/8in", "800+5", "mm"] {
+      expect run_command("query room", input: "50 {word} 75")
+        == CommandResult { ..bad_thickness(word), stdout: "50: 1 piece, 1 x 50\n" }
+    }
+
+    expect run_command("query room ''") == bad_thickness("")
+  })
+}
+
+test "a query stops at a tolerance that isn't a plus part and then a minus part" with scenarios {
+  word = each(
+    "800+5",
+    "800-810",
+    "800-10+5",
+    "800+-5",
+    "800+5-",
+    "+5-10",
+    "800+5-10-1",
+    "800+5+1-10",
+    "800+2.5-1",
+  )
+  with_room(() => {
+    expect run_command("query room 790+10-0 {word} 500") == CommandResult {
+      ..bad_thickness(word),
+      stdout: "790: 2 pieces, 2 x 400, makes 800, 10 over\n",
+    }
+  })
+}
+
 test "a query stops at a word whose unit or point is out of place" with scenarios {
   word = each(
     "0.8",
@@ -405,116 +484,15 @@ test "a query stops at a word whose unit or point is out of place" with scenario
   })
 }
 
-test "each option has its own unit, whatever the thickness has" with scenarios {
-  input = "0.81+0.02-0.01mm\n0.81+0.014-0.009mm\n700\n0.41mm\n.06+.005-.01in\n810+0-0\n"
+test "an option's bad value is quoted before any answer, even if it's overridden" with scenarios {
+  option = each("--under", "--over", "--within")
   with_room(() => {
-    expect run_command("query room --within 0.01mm --over .005in", input: input) == CommandResult {
-      exit_code: 1,
-      stdout: """
-        0.81mm: 2 pieces, 2 x 400, makes 800, 10 under
-        0.81mm: impossible from 801 to 824, nearest are 800 and 825
-        700: 2 pieces, 2 x 400, makes 800, 100 over
-        0.41mm: 1 piece, 1 x 400, makes 400, 10 under
-        .06in: 3 pieces, 3 x 500, makes 1500, 24 under
-        810: impossible, nearest are 800 and 825
-
-        """,
+    for value in ["2.5", "-5", "+5", "", "-x", "5+1-1", "0.01MM", "5.mm", "in", "5+1-1mm"] {
+      refusal = bad_tolerance(value)
+      expect run_command("query room 800 {option} '{value}'") == refusal
+      expect run_command("query room {option} '{value}'") == refusal
+      expect run_command("query room 800 {option}={value} --within 1 --under 1 --over 1") == refusal
     }
-
-    // That's 9.906 microns, which doesn't reach 800.
-    expect run_command("query room --under .00039in 810").stdout
-      == "810: impossible from 801 to 810, nearest are 800 and 825\n"
-  })
-}
-
-test "a plain thickness is printed in microns, even if an option has finer digits" with scenarios {
-  options = "--within 500 --within .0005in"
-  with_room(() => {
-    expect run_command("query room {options} 0812 813 25 10 .0625mm .0626mm") == CommandResult {
-      exit_code: 1,
-      stdout: """
-        812: 2 pieces, 2 x 400, makes 800, 12 under
-        813: 6 pieces, 1 x 500 + 3 x 75 + 2 x 50, makes 825, 12 over
-        25: impossible from 13 to 37, nearest are 0 and 50
-        10: 0 pieces, makes 0, 10 under
-        .0625mm: 1 piece, 1 x 50, makes 50, 13 under
-        .0626mm: 1 piece, 1 x 75, makes 75, 12 over
-
-        """,
-    }
-  })
-}
-
-fn in_inches(count: Size) -> Text { ".{count.zero_pad(4)}" }
-
-fn in_millimeters(count: Size) -> Text {
-  "{count * 254 / 100_000}.{(count * 254 % 100_000).zero_pad(5)}"
-}
-
-test "the whole output matches the model's, whichever units the lengths are in" (
-  given: SmallSizes,
-  asked: List<InchThickness>,
-  under: InchSide,
-  over: InchSide,
-) with scenarios {
-  room = Toolroom(model.widened(given), 3400)
-  var words = List<Text>(), lines = List<Text>()
-  for count in asked {
-    inches = in_inches(count)
-    millimeters = in_millimeters(count)
-    words.append([
-      "{inches}in",
-      "{inches}+{in_inches(over)}-{in_inches(under)}in",
-      "{millimeters}mm",
-      "{millimeters}+{in_millimeters(over)}-{in_millimeters(under)}mm",
-    ])
-
-    query = Query { thickness: count * 254, under: under * 254, over: over * 254, parts: 100 }
-    lines.push(room.line("{inches}in", query).repeat(2))
-    lines.push(room.line("{millimeters}mm", query).repeat(2))
-  }
-
-  options = "--under {in_inches(under)}in --over {in_millimeters(over)}mm"
-  expect_output(given, room, options, words, lines)
-}
-
-test "a thickness may have any number of digits" with scenarios {
-  zeros = "0".repeat(6000)
-  with_room(() => {
-    expect run_command("query room 5{zeros}800")
-      == CommandResult { stdout: "5{zeros}800: 1{zeros}2 pieces, 1{zeros}0 x 500 + 2 x 400\n" }
-  })
-}
-
-test "standard input is read only if there are no operands" with scenarios {
-  with_room(() => {
-    expect run_command("query room", input: "50\r\n\n 400\t800") == CommandResult {
-      stdout: "50: 1 piece, 1 x 50\n400: 1 piece, 1 x 400\n800: 2 pieces, 2 x 400\n",
-    }
-
-    expect run_command("query room", input: "50\r\n\r\n  0.4mm\t790+10-0\r\n0") == CommandResult {
-      stdout: """
-        50: 1 piece, 1 x 50
-        0.4mm: 1 piece, 1 x 400
-        790: 2 pieces, 2 x 400, makes 800, 10 over
-        0: 0 pieces
-
-        """,
-    }
-
-    expect run_command("query room 50", input: "400").stdout == "50: 1 piece, 1 x 50\n"
-    expect run_command("query room") == CommandResult {}
-  })
-}
-
-test "a query stops at a word that isn't a thickness" with scenarios {
-  with_room(() => {
-    for word in ["-50", "+50", "12.5", "1,000", "5cm", "0.8MM", "1/8in", "800+5", "mm"] {
-      expect run_command("query room", input: "50 {word} 75")
-        == CommandResult { ..bad_thickness(word), stdout: "50: 1 piece, 1 x 50\n" }
-    }
-
-    expect run_command("query room ''") == bad_thickness("")
   })
 }
 
@@ -565,47 +543,84 @@ test "a refusal shows each form that's taken in the word's place, and no other" 
   )
 }
 
-test "the order of the sizes and their repeats don't matter" with scenarios {
-  with_room(() => {
-    expect run_command("compile 400 50 500 75 50 -o other")
-      == CommandResult { stdout: room_summary }
-    expect read_file_bytes("other") == read_file_bytes("room")
-  })
-}
+// ---- The whole output, against the model ----
 
-test "a bad size leaves the old table alone" with scenarios {
-  with_room(() => {
-    for sizes in ["", "0", "50 0", "50 -5", "12.5", "thin", "1000000001"] {
-      refused = run_command("compile {sizes} --out room")
-      expect refused.exit_code == 2 and refused.stdout == ""
+type SmallThickness = Int where 0 <= it <= 3000
+type Side = Int where 0 <= it <= 200
+
+// Compiles the sizes and queries the words, and expects the model's summary and these lines.
+fn expect_output(given: SmallSizes, room: Toolroom, options: Str, words: [Text], lines: [Text]) {
+  scenarios.run(main, autostart: false, () => {
+    expect run_command("compile {given.map(size => "{size}").join(" ")} --out table")
+      == CommandResult { stdout: room.summary() }
+    expect run_command("query table {options}", input: words.join("\n")) == CommandResult {
+      exit_code: if lines.any(line => line.contains("impossible")) { 1 } else { 0 },
+      stdout: lines.join(""),
     }
-
-    expect run_command("show room").stdout == room_summary
   })
 }
 
-// For a pair, the last best stack with no thick plate has one less thin shim than that has steps.
-test "a pair that breaks a limit is told its number, and changes no file" (
-  thin: ManySteps,
-  step: Step,
+test "the whole output matches the model's" (given: SmallSizes, asked: List<SmallThickness>)
+    with scenarios {
+  room = Toolroom(model.widened(given), 3200)
+  words = asked.map(thickness => "{thickness}")
+  lines = asked.map(thickness => room.line("{thickness}", Query { thickness }))
+  expect_output(given, room, "", words, lines)
+}
+
+test "the whole output matches the model's, with a tolerance" (
+  given: SmallSizes,
+  asked: List<SmallThickness>,
+  under: Side,
+  over: Side,
 ) with scenarios {
-  with_room(() => {
-    saved = read_file_bytes("room")
-    for thick in [thin + 1, 2 * thin - 1, 400 * thin + 1] {
-      message = if thick > 10_000_000 {
-        "the thickest size is {thick} steps, and the limit is 10000000"
-      } else {
-        "these sizes need {(thick - 1) * thin + 1} choices, and the limit is 1000000000"
-      }
-
-      for out in ["room", "new"] {
-        expect run_command("compile {thin * step} {thick * step} --out {out}") == stopped(message)
-      }
-    }
-
-    expect read_file_bytes("room") == saved and read_file_bytes("new") is none
-  })
+  room = Toolroom(model.widened(given), 3400)
+  words = asked.flat_map(thickness => ["{thickness}", "{thickness}+{under}-{over}"])
+  lines = asked.flat_map(thickness => [
+    room.line("{thickness}", Query { thickness, under, over }),
+    room.line("{thickness}", Query { thickness, under: over, over: under }),
+  ])
+  expect_output(given, room, "--under {under} --over {over}", words, lines)
 }
+
+// These count ten-thousandths of an inch, each of which is 2.54 microns.
+type InchThickness = Int where 0 <= it <= 1100
+type InchSide = Int where 0 <= it <= 80
+
+fn in_inches(count: Size) -> Text { ".{count.zero_pad(4)}" }
+
+fn in_millimeters(count: Size) -> Text {
+  "{count * 254 / 100_000}.{(count * 254 % 100_000).zero_pad(5)}"
+}
+
+test "the whole output matches the model's, whichever units the lengths are in" (
+  given: SmallSizes,
+  asked: List<InchThickness>,
+  under: InchSide,
+  over: InchSide,
+) with scenarios {
+  room = Toolroom(model.widened(given), 3400)
+  var words = List<Text>(), lines = List<Text>()
+  for count in asked {
+    inches = in_inches(count)
+    millimeters = in_millimeters(count)
+    words.append([
+      "{inches}in",
+      "{inches}+{in_inches(over)}-{in_inches(under)}in",
+      "{millimeters}mm",
+      "{millimeters}+{in_millimeters(over)}-{in_millimeters(under)}mm",
+    ])
+
+    query = Query { thickness: count * 254, under: under * 254, over: over * 254, parts: 100 }
+    lines.push(room.line("{inches}in", query).repeat(2))
+    lines.push(room.line("{millimeters}mm", query).repeat(2))
+  }
+
+  options = "--under {in_inches(under)}in --over {in_millimeters(over)}mm"
+  expect_output(given, room, options, words, lines)
+}
+
+// ---- Files that are missing, damaged or being saved ----
 
 test "a file that can't be used is named" with scenarios {
   with_room(() => {
