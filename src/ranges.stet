@@ -18,7 +18,7 @@ data Window {
 data Candidate {
   steps: Size,
   pieces: Size,
-  distance: Int,  // in half microns
+  half_microns_off: Int,  // from the aim
 }
 
 // Rules 1 to 3 of NOTES.md, and the rules for ties. It knows nothing of steps, rows or tables.
@@ -56,8 +56,8 @@ spec fn is_as_good(
   other_pieces: Int,
 ) -> Bool {
   if pieces != other_pieces { return pieces < other_pieces }
-  if request.distance(made) != request.distance(other) {
-    return request.distance(made) < request.distance(other)
+  if request.ticks_off(made) != request.ticks_off(other) {
+    return request.ticks_off(made) < request.ticks_off(other)
   }
 
   made <= other
@@ -74,7 +74,7 @@ pub fn Table.answer_within(self, request: Request) -> Answer {
   claim never panics except ["deep recursion"]  // big recurses, on halves of its numbers.
   claim terminates
 
-  if request.is_exact() and request.places == 0 { return @answer(request.thickness) }
+  if not request.has_tolerance() and request.places == 0 { return @answer(request.thickness) }
 
   if @best_thickness(request) is some(made) { return @answer(made) }
 
@@ -108,7 +108,7 @@ fn Table.best_thickness(self, request: Request) -> Nat? {
 fn Table.window(self, request: Request) -> (Nat, Window)? {
   claim match result {
     some((plates, window)) => @is_window_on(request, plates.value(), window)
-    none => request.thickest() < request.thinnest()
+    none => request.high_value() < request.low_value()
   }
 
   // Stacks are whole microns, so rounding the ends inward loses none, and lets no other in.
@@ -118,7 +118,7 @@ fn Table.window(self, request: Request) -> (Nat, Window)? {
   end = try rise_up_to(row, low, request.high())
 
   // An aim outside the row ranks its thicknesses just as one at that end does.
-  aim = rise_up_to(2 * row, low.add(low), request.half_microns()) else 0
+  aim = rise_up_to(2 * row, low.add(low), request.aim()) else 0
 
   (steps, leftover) = divide(low.add(nat(step - 1)), step)
   (plates, first) = @take_off_repeats(steps)
@@ -145,7 +145,7 @@ fn Table.best_candidate(self, window: Window) -> Candidate? {
     microns = window.start + extra * @sizes.step
     if microns > window.end { break }
     pieces = @pieces_unless_spare(steps, extra) else continue
-    candidate = Candidate { steps, pieces, distance: (2 * microns - window.aim).abs() }
+    candidate = Candidate { steps, pieces, half_microns_off: (2 * microns - window.aim).abs() }
 
     // The thinner came first, so it wins a tie.
     if best is some(other) and not candidate.beats(other) { continue }
@@ -156,7 +156,11 @@ fn Table.best_candidate(self, window: Window) -> Candidate? {
 }
 
 fn Candidate.beats(self, other: Candidate) -> Bool {
-  if @pieces == other.pieces { @distance < other.distance } else { @pieces < other.pieces }
+  if @pieces == other.pieces {
+    @half_microns_off < other.half_microns_off
+  } else {
+    @pieces < other.pieces
+  }
 }
 
 // Counts the pieces in a thickness's best stack. Returns none if it's impossible, or as soon as it

@@ -52,9 +52,13 @@ spec fn spelled_stack(layers: [Layer]) -> [u8] {
 }
 
 spec fn spelled_miss(request: Request, made: Int) -> [u8] {
-  if request.distance(made) == 0 { return [] }
+  if request.ticks_off(made) == 0 { return [] }
   side = if request.ticks_in(made) < request.thickness.value() { " under" } else { " over" }
-  ", makes " + signed_decimal(made) + ", " + spelled_microns(request, request.distance(made)) + side
+  ", makes "
+    + signed_decimal(made)
+    + ", "
+    + spelled_microns(request, request.ticks_off(made))
+    + side
 }
 
 spec fn spelled_range(request: Request) -> [u8] {
@@ -65,8 +69,8 @@ spec fn spelled_range(request: Request) -> [u8] {
 // An impossible line's "from" and "to", if it has them.
 spec fn shown_ends(request: Request) -> (Int, Int)? {
   if request.under.value() == 0 and request.over.value() == 0 { return none }
-  if request.thickest() < request.thinnest() { return none }
-  (request.thinnest(), request.thickest())
+  if request.high_value() < request.low_value() { return none }
+  (request.low_value(), request.high_value())
 }
 
 // Rule 3: whatever a line calls impossible was asked for, can't be made, and isn't then offered.
@@ -81,7 +85,7 @@ pub proof fn shown_range_is_impossible(sizes: Sizes, request: Request, answer: A
 
 // Nor does a line leave out any whole micron of a tolerance's range.
 pub proof fn shown_range_is_whole(request: Request, microns: Int) {
-  require not request.is_exact(), microns >= 0, request.allows(microns)
+  require request.has_tolerance(), microns >= 0, request.allows(microns)
   claim shown_ends(request) is some((from, to)) and from <= microns <= to
 }
 
@@ -113,11 +117,11 @@ pub fn answer_line(request: Request, answer: Answer) -> Text {
   match answer {
     :stack(layers) => {
       add_stack(edit line, layers)
-      if not request.is_exact() { add_miss(edit line, request, height(layers)) }
+      if request.has_tolerance() { add_miss(edit line, request, height(layers)) }
     }
     :impossible(Nearest { below, above }) => {
       line.add(": impossible")
-      if not request.is_exact() { add_range(edit line, request) }
+      if request.has_tolerance() { add_range(edit line, request) }
       line.add(", nearest are {below} and {above}")
     }
   }
@@ -137,7 +141,7 @@ fn add_heading(edit line: Text, request: Request) {
 
 // Gives the range's first and last whole microns, if it holds any.
 fn add_range(edit line: Text, request: Request) {
-  proved require not request.is_exact()
+  proved require request.has_tolerance()
   claim line == old line + spelled_range(request)
 
   low = request.low()

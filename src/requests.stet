@@ -46,7 +46,7 @@ pub spec fn Request.allows(self, made: Int) -> Bool {
 }
 
 // How many ticks a stack of this many microns is from the thickness.
-pub spec fn Request.distance(self, made: Int) -> Int {
+pub spec fn Request.ticks_off(self, made: Int) -> Int {
   (@ticks_in(made) - @thickness.value()).abs()
 }
 
@@ -57,18 +57,18 @@ pub spec fn Request.has_lengths_of(self, other: Request) -> Bool {
     and other.ticks_in(@over.value()) == @ticks_in(other.over.value())
 }
 
-// The range's first and last whole microns, and the thickness in half microns.
-pub spec fn Request.thinnest(self) -> Int {
+// What `low`, `high` and `aim` have to give, as plain integers for claims.
+pub spec fn Request.low_value(self) -> Int {
   lengths.rounded(max(@thickness.value() - @under.value(), 0), @places, :up)
 }
 
-pub spec fn Request.thickest(self) -> Int {
+pub spec fn Request.high_value(self) -> Int {
   lengths.rounded(@thickness.value() + @over.value(), @places, :down)
 }
 
-pub spec fn Request.aim(self) -> Int { lengths.rounded(2 * @thickness.value(), @places, :up) }
+pub spec fn Request.aim_value(self) -> Int { lengths.rounded(2 * @thickness.value(), @places, :up) }
 
-pub fn Request.is_exact(self) -> Bool { @under.is_zero() and @over.is_zero() }
+pub fn Request.has_tolerance(self) -> Bool { not (@under.is_zero() and @over.is_zero()) }
 
 pub fn Request.microns(self, rounding: Rounding) -> Nat {
   lengths.to_microns(@thickness, @places, rounding)
@@ -76,14 +76,22 @@ pub fn Request.microns(self, rounding: Rounding) -> Nat {
 
 // The range's first and last whole microns. It stops at 0. If it holds none, `low` is above `high`.
 pub fn Request.low(self) -> Nat {
+  claim result.value() == @low_value()
+
   lengths.to_microns(@thickness.checked_sub(@under) else Nat.zero(), @places, :up)
 }
 
-pub fn Request.high(self) -> Nat { lengths.to_microns(@thickness.add(@over), @places, :down) }
+pub fn Request.high(self) -> Nat {
+  claim result.value() == @high_value()
+
+  lengths.to_microns(@thickness.add(@over), @places, :down)
+}
 
 // The thickness in half microns, rounded up. Which of two stacks is nearer only changes at a half
 // micron, where the thinner still wins, so this ranks them just as the exact thickness does.
-pub fn Request.half_microns(self) -> Nat {
+pub fn Request.aim(self) -> Nat {
+  claim result.value() == @aim_value()
+
   lengths.to_microns(@thickness.add(@thickness), @places, :up)
 }
 

@@ -55,7 +55,7 @@ pub spec fn total_pieces(layers: [Layer]) -> Int { layers.sum(layer => layer.cou
 // steps, remainders or tables.
 pub spec fn is_right(answer: Answer, sizes: Sizes, microns: Int) -> Bool {
   match answer {
-    :stack(layers) => is_exact(layers, sizes, microns)
+    :stack(layers) => adds_up(layers, sizes, microns)
       and is_unbeaten(sizes, microns, total_pieces(layers))
       and is_in_order(layers)
       and wins_ties(layers, sizes)
@@ -64,7 +64,8 @@ pub spec fn is_right(answer: Answer, sizes: Sizes, microns: Int) -> Bool {
   }
 }
 
-pub spec fn is_exact(layers: [Layer], sizes: Sizes, microns: Int) -> Bool {
+// Whether the layers make just this thickness, from these sizes alone.
+pub spec fn adds_up(layers: [Layer], sizes: Sizes, microns: Int) -> Bool {
   total_microns(layers) == microns and every layer in layers { sizes.has(layer.microns) }
 }
 
@@ -169,7 +170,7 @@ pub fn Table.answer(self, microns: Nat) -> Answer {
   claim if @is_genuine() { succeeds and is_right(result, @sizes, microns.value()) }
 
   // Not even a forged table can set a die at the wrong height.
-  claim if succeeds and result is :stack(layers) { is_exact(layers, @sizes, microns.value()) }
+  claim if succeeds and result is :stack(layers) { adds_up(layers, @sizes, microns.value()) }
   claim never panics except ["deep recursion"]  // big recurses, on halves of its numbers.
   claim terminates
 
@@ -220,7 +221,7 @@ fn Table.take_off_repeats(self, steps: Nat) -> (Nat, Size) {
 // Returns these thickest plates and a best stack for the rest, thickest layer first.
 fn Table.layers(self, plates: Nat, rest: Size) -> List<Layer> {
   proved require rest < @repeat_point
-  claim if succeeds { is_exact(result, @sizes, @height(plates.value(), rest)) }
+  claim if succeeds { adds_up(result, @sizes, @height(plates.value(), rest)) }
   claim if @is_genuine() and @fewest(rest) is some(pieces) {
     succeeds and total_pieces(result) == plates.value() + pieces
   }
@@ -238,7 +239,7 @@ fn Table.layers(self, plates: Nat, rest: Size) -> List<Layer> {
 
   while left > 0 {
     decreases left
-    invariant left <= rest and is_exact(layers, @sizes, @height(plates.value(), rest - left))
+    invariant left <= rest and adds_up(layers, @sizes, @height(plates.value(), rest - left))
     invariant if @is_genuine() and @fewest(rest) is some(pieces) {
       @fewest(left) == plates.value() + pieces - total_pieces(layers)
     }
@@ -326,6 +327,7 @@ fn Table.in_microns(self, plates: Nat, rest: Size) -> Nat {
   plates.mul(nat(@thickest())).add(nat(rest)).mul(nat(@sizes.step))
 }
 
+// The thickest plate, in steps.
 fn Table.thickest(self) -> ShimSize { @sizes.in_steps[0] }
 
 fn divide(number: Nat, divisor: ShimSize) -> (Nat, Size) {

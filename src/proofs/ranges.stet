@@ -17,14 +17,14 @@ spec fn Table.can_search(self, window: Window) -> Bool {
 }
 
 spec fn Table.is_window_on(self, request: Request, plates: Int, window: Window) -> Bool {
-  low = request.thinnest()
+  low = request.low_value()
   row = @thickest() * @sizes.step
   @can_search(window)
     and plates >= 0
     and (plates == 0 or window.first >= @repeat_point - @thickest())
     and @height(plates, window.first) == low + window.start
-    and window.aim == max(min(request.aim() - 2 * low, 2 * row), 0)
-    and window.end == min(request.thickest() - low, row)
+    and window.aim == max(min(request.aim_value() - 2 * low, 2 * row), 0)
+    and window.end == min(request.high_value() - low, row)
 }
 
 // How many microns a thickness is above the range's low end.
@@ -39,7 +39,7 @@ spec fn Table.is_in(self, window: Window, steps: Int) -> Bool {
 spec fn Table.is_true_of(self, window: Window, best: Candidate?) -> Bool {
   if best is some(leader) {
     @fewest(leader.steps) == leader.pieces
-      and leader.distance == (2 * @rise(window, leader.steps) - window.aim).abs()
+      and leader.half_microns_off == (2 * @rise(window, leader.steps) - window.aim).abs()
   }
 }
 
@@ -47,8 +47,9 @@ spec fn Table.is_no_better(self, window: Window, steps: Int, best: Candidate?) -
   pieces = @fewest(steps) else return true
   leader = best else return false
   if leader.pieces != pieces { return leader.pieces < pieces }
-  distance = (2 * @rise(window, steps) - window.aim).abs()
-  leader.distance < distance or (leader.distance == distance and leader.steps <= steps)
+  half_microns_off = (2 * @rise(window, steps) - window.aim).abs()
+  leader.half_microns_off < half_microns_off
+    or (leader.half_microns_off == half_microns_off and leader.steps <= steps)
 }
 
 spec fn Table.has_searched(self, window: Window, best: Candidate?) -> Bool {
@@ -137,7 +138,7 @@ proof fn rises_from_low(
 ) {
   require compiled.is_window_on(request, plates, window)
 
-  spec low = request.thinnest()
+  spec low = request.low_value()
   claim compiled.height(plates, steps) == low + compiled.rise(window, steps)
   claim (steps >= window.first) == (compiled.rise(window, steps) >= 0)
   claim (steps < window.first + compiled.thickest())
@@ -225,7 +226,7 @@ proof fn window_decides(
 }
 
 proof fn empty_range_is_impossible(sizes: Sizes, request: Request) {
-  claim if request.thickest() < request.thinnest() { is_impossible_within(sizes, request) }
+  claim if request.high_value() < request.low_value() { is_impossible_within(sizes, request) }
 }
 
 proof fn neighbors_are_outside(compiled: Table, request: Request, nearest: Nearest) {

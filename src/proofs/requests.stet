@@ -4,12 +4,13 @@ part of requests
 
 pub proof fn ends_round_inward(request: Request, made: Int) {
   require made >= 0
-  claim request.allows(made) == (request.thinnest() <= made <= request.thickest())
+  claim request.allows(made) == (request.low_value() <= made <= request.high_value())
 }
 
 pub proof fn half_microns_decide(request: Request, thinner: Int, thicker: Int) {
   claim if thinner < thicker {
-    (request.distance(thinner) <= request.distance(thicker)) == (request.aim() <= thinner + thicker)
+    (request.ticks_off(thinner) <= request.ticks_off(thicker))
+      == (request.aim_value() <= thinner + thicker)
   }
 }
 
@@ -35,10 +36,10 @@ pub proof fn units_allow_alike(a: Request, b: Request, made: Int) {
 
 pub proof fn units_rank_alike(a: Request, b: Request, made: Int, other: Int) {
   require a.has_lengths_of(b)
-  claim (a.distance(made) <= a.distance(other)) == (b.distance(made) <= b.distance(other))
+  claim (a.ticks_off(made) <= a.ticks_off(other)) == (b.ticks_off(made) <= b.ticks_off(other))
 
-  prove a.distance(made) * b.ticks_in(1) == b.distance(made) * a.ticks_in(1)
-  prove a.distance(other) * b.ticks_in(1) == b.distance(other) * a.ticks_in(1)
+  prove a.ticks_off(made) * b.ticks_in(1) == b.ticks_off(made) * a.ticks_in(1)
+  prove a.ticks_off(other) * b.ticks_in(1) == b.ticks_off(other) * a.ticks_in(1)
 }
 
 proof fn signs_agree(ticks: Int, micron: Int, other_ticks: Int, other_micron: Int) {

@@ -22,7 +22,7 @@ pub proof fn units_make_no_difference(sizes: Sizes, a: Request, b: Request, x: A
 // One request's stack is among the piles that the other's answer had to match or beat.
 proof fn stack_is_a_rival(sizes: Sizes, a: Request, b: Request, layers: [Layer], other: Answer) {
   require a.has_lengths_of(b), is_right_within(other, sizes, b)
-  require is_exact(layers, sizes, total_microns(layers)), a.allows(total_microns(layers))
+  require adds_up(layers, sizes, total_microns(layers)), a.allows(total_microns(layers))
   claim shims_in(layers).size == total_pieces(layers)
   claim other is :stack(best)
     and is_as_good(
