@@ -125,7 +125,7 @@ For any sizes (see `compile` in src/stacks.stet and src/main.stet):
 - The best stacks repeat from the table's repeat point, and from no earlier one. The table ends there, rounded up to a block of 64 choices, and a choice takes only the bits that it takes to count the sizes.
 - The bytes that are saved or printed read back as the same table, for just the sizes that were given.
 
-For any table that `compile` made, any thickness and any tolerance (see `is_right_within` in src/ranges.stet). These rules are about your exact range, with its fractions of a micron:
+For any table that `compile` made, any thickness and any tolerance (see `is_right_within` in src/answers.stet). These rules are about your exact range, with its fractions of a micron:
 - There's an answer.
 - A stack uses only your sizes, and is in your range.
 - No stack in your range has fewer pieces. Of those with as few, you get the nearest, and of two equally near, the thinner.

@@ -3,6 +3,7 @@ import big { Nat }
 import cli
 import io
 import system
+import ./answers
 import ./lengths { Length }
 import ./remainders
 import ./report
@@ -168,7 +169,7 @@ fn query(file: cli.File, thicknesses: [Text], tolerance: Tolerance) -> Bool {
       and last parse_request returned asked
       and last Table.answer_within returned given
       and line == report.spelled(asked, given)
-      and if loaded.is_genuine() { stacks.is_right_within(given, loaded.sizes, asked) }
+      and if loaded.is_genuine() { answers.is_right_within(given, loaded.sizes, asked) }
   }
 
   // The operands are taken in order, and each thickness gets its line before the next is read.

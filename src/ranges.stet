@@ -21,48 +21,6 @@ data Candidate {
   half_microns_off: Int,  // from the aim
 }
 
-// Rules 1 to 3 of NOTES.md, and the rules for ties. It knows nothing of steps, rows or tables.
-pub spec fn is_right_within(answer: Answer, sizes: Sizes, request: Request) -> Bool {
-  match answer {
-    :stack(layers) => is_right(answer, sizes, total_microns(layers))
-      and is_best_within(sizes, request, total_microns(layers), total_pieces(layers))
-    :impossible(Nearest { below, above }) => is_impossible_within(sizes, request)
-      and are_neighbors(sizes, below.value(), above.value())
-      and request.ticks_in(below.value()) < request.thickness.value()
-      and request.thickness.value() < request.ticks_in(above.value())
-  }
-}
-
-spec fn is_best_within(sizes: Sizes, request: Request, made: Int, pieces: Int) -> Bool {
-  request.allows(made) and every pile: Pile {
-    if pile.is_from(sizes) and request.allows(pile.shims.sum()) {
-      is_as_good(request, made, pieces, pile.shims.sum(), pile.shims.size)
-    }
-  }
-}
-
-spec fn is_impossible_within(sizes: Sizes, request: Request) -> Bool {
-  every pile: Pile {
-    not (pile.is_from(sizes) and request.allows(pile.shims.sum()))
-  }
-}
-
-// The fewest pieces come first, then the nearest, and then the thinner.
-spec fn is_as_good(
-  request: Request,
-  made: Int,
-  pieces: Int,
-  other: Int,
-  other_pieces: Int,
-) -> Bool {
-  if pieces != other_pieces { return pieces < other_pieces }
-  if request.ticks_off(made) != request.ticks_off(other) {
-    return request.ticks_off(made) < request.ticks_off(other)
-  }
-
-  made <= other
-}
-
 pub fn Table.answer_within(self, request: Request) -> Answer {
   claim if @is_genuine() { succeeds and is_right_within(result, @sizes, request) }
 

@@ -1,9 +1,10 @@
 // What the command prints. Every thickness is in microns, unless it's said to be in steps.
 import big { Nat }
+import ./answers { Answer, Layer, Nearest }
 import ./lengths { Length }
 import ./requests { Request }
 import ./sizes { Sizes }
-import ./stacks { Answer, Layer, Nearest, Table, TooLarge, max_choices, max_steps }
+import ./stacks { Table, TooLarge, max_choices, max_steps }
 
 // Most lines fit in this, so they're built without being moved as they grow.
 const usual_line_bytes = 128
@@ -25,10 +26,10 @@ pub fn refusal(excess: TooLarge) -> Text {
   }
 }
 
-// An answer's line, in terms of the numbers that `stacks.is_right_within` judges.
+// An answer's line, in terms of the numbers that `answers.is_right_within` judges.
 pub spec fn spelled(request: Request, answer: Answer) -> [u8] {
   spelled_heading(request) + match answer {
-    :stack(layers) => spelled_stack(layers) + spelled_miss(request, stacks.total_microns(layers))
+    :stack(layers) => spelled_stack(layers) + spelled_miss(request, answers.total_microns(layers))
     :impossible(nearest) => ": impossible"
       + spelled_range(request)
       + ", nearest are "
@@ -46,7 +47,7 @@ spec fn spelled_heading(request: Request) -> [u8] {
 }
 
 spec fn spelled_stack(layers: [Layer]) -> [u8] {
-  pieces = stacks.total_pieces(layers)
+  pieces = answers.total_pieces(layers)
   noun = if pieces == 1 { " piece" } else { " pieces" }
   ": " + decimal(pieces) + noun + spelled_layers(layers)
 }
@@ -75,10 +76,10 @@ spec fn shown_ends(request: Request) -> (Int, Int)? {
 
 // Rule 3: whatever a line calls impossible was asked for, can't be made, and isn't then offered.
 pub proof fn shown_range_is_impossible(sizes: Sizes, request: Request, answer: Answer) {
-  require stacks.is_right_within(answer, sizes, request)
+  require answers.is_right_within(answer, sizes, request)
   claim if answer is :impossible(nearest) and shown_ends(request) is some((from, to)) {
     nearest.below.value() < from <= to < nearest.above.value() and every microns in from..=to {
-      request.allows(microns) and not stacks.can_make(sizes, microns)
+      request.allows(microns) and not answers.can_make(sizes, microns)
     }
   }
 }
@@ -105,7 +106,7 @@ spec fn spelled_layers(layers: [Layer]) -> [u8] {
 
 pub fn answer_line(request: Request, answer: Answer) -> Text {
   proved require if answer is :stack(layers) {
-    request.allows(stacks.total_microns(layers)) and every layer in layers { layer.microns > 0 }
+    request.allows(answers.total_microns(layers)) and every layer in layers { layer.microns > 0 }
   }
 
   claim result == spelled(request, answer)
@@ -169,7 +170,7 @@ fn add_stack(edit line: Text, layers: [Layer]) {
 
   var pieces = Nat.zero()
   for i, layer in layers {
-    invariant pieces.value() == stacks.total_pieces(layers[..i])
+    invariant pieces.value() == answers.total_pieces(layers[..i])
 
     pieces = pieces.add(layer.count)
   }
@@ -187,7 +188,7 @@ fn add_stack(edit line: Text, layers: [Layer]) {
 
 fn height(layers: [Layer]) -> Nat {
   proved require every layer in layers { layer.microns > 0 }
-  claim result.value() == stacks.total_microns(layers)
+  claim result.value() == answers.total_microns(layers)
 
   var microns = Nat.zero()
   for layer in layers {

@@ -1,8 +1,13 @@
 // The compiled table, and the answers that it gives.
-part ranges, proofs/ranges, proofs/stacks, proofs/ties, proofs/units
+part ranges, proofs/ranges, proofs/stacks, proofs/ties
 
 import big { Nat }
 import bytes { Bytes }
+import ./answers {
+  Answer, Layer, Nearest, Pile, adds_up, are_neighbors, can_make, copies, is_as_good,
+  is_best_within, is_impossible_within, is_in_order, is_right, is_right_within, is_unbeaten,
+  shims_in, starts_thicker, total_microns, total_pieces,
+}
 import ./choices { Choices }
 import ./lengths
 import ./optimum
@@ -24,99 +29,11 @@ pub type Table {
 
 pub Table is Bytes { is_saved = true }
 
-// Some shims of one size.
-pub data Layer { microns: Int, count: Nat }
-
-// The possible thicknesses on either side of an impossible one.
-pub data Nearest { below: Nat, above: Nat }
-
-pub type Answer = stack(List<Layer>) | impossible(Nearest)
-
 // A table's choices don't lead down to 0, which can't happen to one that was compiled.
 pub type BadChoice {}
 
 // The limit that some sizes break, and how many they have.
 pub type TooLarge = steps(Int) | choices(Int)
-
-// Any combination of shims, each in microns.
-pub spec data Pile { shims: List<Int> }
-
-pub spec fn Pile.is_from(self, sizes: Sizes) -> Bool {
-  every shim in @shims { sizes.has(shim) }
-}
-
-pub spec fn total_microns(layers: [Layer]) -> Int {
-  layers.sum(layer => layer.count.value() * layer.microns)
-}
-
-pub spec fn total_pieces(layers: [Layer]) -> Int { layers.sum(layer => layer.count.value()) }
-
-// Rules 1 to 3 of NOTES.md for one exact thickness, and the rule for ties. It knows nothing of
-// steps, remainders or tables.
-pub spec fn is_right(answer: Answer, sizes: Sizes, microns: Int) -> Bool {
-  match answer {
-    :stack(layers) => adds_up(layers, sizes, microns)
-      and is_unbeaten(sizes, microns, total_pieces(layers))
-      and is_in_order(layers)
-      and wins_ties(layers, sizes)
-    :impossible(nearest) => nearest.below.value() < microns < nearest.above.value()
-      and are_neighbors(sizes, nearest.below.value(), nearest.above.value())
-  }
-}
-
-// Whether the layers make just this thickness, from these sizes alone.
-pub spec fn adds_up(layers: [Layer], sizes: Sizes, microns: Int) -> Bool {
-  total_microns(layers) == microns and every layer in layers { sizes.has(layer.microns) }
-}
-
-spec fn is_unbeaten(sizes: Sizes, microns: Int, pieces: Int) -> Bool {
-  every pile: Pile {
-    if pile.is_from(sizes) and pile.shims.sum() == microns { pile.shims.size >= pieces }
-  }
-}
-
-// Whether the layers come thickest first, with none empty and no size named twice.
-spec fn is_in_order(layers: [Layer]) -> Bool {
-  (every layer in layers { layer.count.value() > 0 })
-    and every i in 1..layers.size { layers[i].microns < layers[i - 1].microns }
-}
-
-// Wherever an equally good pile first differs from this stack, the stack has the thicker shim. That
-// holds for a pile in any order, and so for one that's sorted thickest first.
-spec fn wins_ties(layers: [Layer], sizes: Sizes) -> Bool {
-  every pile: Pile {
-    if pile.is_from(sizes)
-        and pile.shims.sum() == total_microns(layers)
-        and pile.shims.size == total_pieces(layers) {
-      not starts_thicker(pile.shims, shims_in(layers))
-    }
-  }
-}
-
-spec fn starts_thicker(shims: [Int], others: [Int]) -> Bool {
-  if shims.size == 0 or others.size == 0 { return false }
-  if shims[0] == others[0] { starts_thicker(shims[1..], others[1..]) } else { shims[0] > others[0] }
-}
-
-spec fn shims_in(layers: [Layer]) -> [Int] {
-  layers.flat_map(layer => copies(layer.microns, layer.count.value()))
-}
-
-spec fn copies(shim: Int, count: Int) -> [Int] {
-  claim result.size == max(count, 0) and every copied in result { copied == shim }
-
-  if count <= 0 { [] } else { [shim] + copies(shim, count - 1) }
-}
-
-spec fn are_neighbors(sizes: Sizes, below: Int, above: Int) -> Bool {
-  can_make(sizes, below) and can_make(sizes, above) and every pile: Pile {
-    not (pile.is_from(sizes) and below < pile.shims.sum() < above)
-  }
-}
-
-pub spec fn can_make(sizes: Sizes, microns: Int) -> Bool {
-  any pile: Pile { pile.is_from(sizes) and pile.shims.sum() == microns }
-}
 
 // What `compile` guarantees. It isn't a claim on the type, since a reader could only test it by
 // compiling the table again.

@@ -1,5 +1,5 @@
 // Why the units that a request was written in make no difference to its stack.
-part of stacks
+part of answers
 
 // Rule 9. The rules leave one right stack, and they only depend on the lengths.
 pub proof fn units_make_no_difference(sizes: Sizes, a: Request, b: Request, x: Answer, y: Answer) {
