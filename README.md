@@ -117,7 +117,7 @@ The limits don't bound the time, which can be minutes or more, since it grows wi
 Sixteen inch sizes from 25 to 25,400 make a table of 17 KB, which answers two million exact queries a second. Compiling or reading a table needs twice its size in memory, and compiling also needs 8 bytes for each step of the thickest plate.
 
 ## What's proved
-For any sizes (see `compile` in src/stacks.stet and src/main.stet):
+For any sizes (see `compile` in src/compiling.stet and src/main.stet):
 - Compiling ends.
 - Sizes are refused as too large exactly when they break a limit, which can't happen unless the thickest is over 31,622 steps. A refusal's count of steps or choices is the true one, for the first limit that's broken.
 - Each limit is checked before the work that it guards is begun.

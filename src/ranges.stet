@@ -157,13 +157,3 @@ fn Table.pieces_unless_spare(self, steps: Size, extra: Size) -> Size? {
 
   pieces
 }
-
-// How far `high` is above `low`, or the limit if that's less. Returns none if it's below.
-fn rise_up_to(limit: Int, low: Nat, high: Nat) -> Int? {
-  proved require limit >= 0
-  claim (result is none) == (high.value() < low.value())
-  claim if result is some(rise) { rise == min(high.value() - low.value(), limit) }
-
-  rise = try high.checked_sub(low)
-  if rise.to_u64() is some(word) and word < u64(limit) { Int(word) } else { limit }
-}

@@ -1,5 +1,6 @@
-// The compiled table, and the answers that it gives.
-part ranges, proofs/ranges, proofs/stacks, proofs/ties
+// The compiled table, and how it answers one exact thickness. src/compiling.stet makes a table, and
+// src/ranges.stet searches one within a tolerance.
+part compiling, ranges, proofs/ranges, proofs/stacks, proofs/ties
 
 import big { Nat }
 import bytes { Bytes }
@@ -10,15 +11,12 @@ import ./answers {
 }
 import ./choices { Choices }
 import ./lengths
+import ./naturals { divide, nat, rise_up_to }
 import ./optimum
 import ./remainders
 import ./requests { Request }
 import ./sizes { ShimSize, Sizes, has_no_common_divisor }
 import ./sweep { no_shim }
-
-// These keep a table small. They're for `compile` alone, so a saved table may be larger.
-pub const max_steps = 10_000_000  // in the thickest size
-pub const max_choices = 1_000_000_000
 
 pub type Table {
   pub readonly sizes: Sizes,
@@ -32,55 +30,12 @@ pub Table is Bytes { is_saved = true }
 // A table's choices don't lead down to 0, which can't happen to one that was compiled.
 pub type BadChoice {}
 
-// The limit that some sizes break, and how many they have.
-pub type TooLarge = steps(Int) | choices(Int)
-
 // What `compile` guarantees. It isn't a claim on the type, since a reader could only test it by
 // compiling the table again.
 pub spec fn Table.is_genuine(self) -> Bool {
   optimum.repeats_for_a_row(@sizes.in_steps, @repeat_point) and every steps in 0..@choices.size() {
     sweep.is_best_choice(@sizes.in_steps, steps, @choices.item(steps))
   }
-}
-
-pub fn compile(sizes: Sizes) -> Table {
-  proved require has_no_common_divisor(sizes.in_steps)
-  claim if succeeds { result.sizes == sizes and result.is_genuine() }
-
-  // Rule 5: the table ends with the block that has the earliest repeat point.
-  claim if succeeds {
-    optimum.is_repeat_point(sizes.in_steps, result.repeat_point)
-      and result.choices.size() < result.repeat_point + 64
-      and result.choices.width == sizes.in_steps.size.bit_width()
-  }
-
-  // Rule 7: sizes are refused exactly when they break a limit. The limits are README.md's.
-  claim every point: Int {
-    if optimum.is_repeat_point(sizes.in_steps, point) {
-      fails == (sizes.in_steps[0] > 10_000_000 or point > 1_000_000_000)
-    }
-  }
-
-  // A refusal has the true number, for the first limit that's broken.
-  claim if fails TooLarge(excess) {
-    match excess {
-      :steps(steps) => steps == sizes.in_steps[0] and steps > 10_000_000
-      :choices(choices) => optimum.is_repeat_point(sizes.in_steps, choices)
-        and choices > 1_000_000_000
-        and sizes.in_steps[0] <= 10_000_000
-    }
-  }
-
-  claim if sizes.in_steps[0] <= 31_622 { succeeds }  // Its square is within the limit on choices.
-  claim never panics
-  claim terminates
-
-  // The search takes memory for each step of the thickest size, so that's checked before it.
-  if sizes.in_steps[0] > max_steps { fail TooLarge.steps(sizes.in_steps[0]) }
-  repeat_point = remainders.repeat_point(sizes.in_steps)
-  proof optimum.repeat_point_is_unique(sizes.in_steps, repeat_point)
-  if repeat_point > max_choices { fail TooLarge.choices(repeat_point) }
-  Table { sizes, repeat_point, choices: sweep.best_choices(sizes.in_steps, repeat_point) }
 }
 
 pub fn Table.answer(self, microns: Nat) -> Answer {
@@ -246,21 +201,3 @@ fn Table.in_microns(self, plates: Nat, rest: Size) -> Nat {
 
 // The thickest plate, in steps.
 fn Table.thickest(self) -> ShimSize { @sizes.in_steps[0] }
-
-fn divide(number: Nat, divisor: ShimSize) -> (Nat, Size) {
-  claim result.0.value() * divisor + result.1 == number.value() and result.1 < divisor
-
-  // Most thicknesses fit in a word, where dividing is much quicker.
-  if number.to_u64() is some(word) {
-    return (Nat.from_u64(word / u64(divisor)), Size(word % u64(divisor)))
-  }
-
-  division = number.div_rem(nat(divisor)) else panic("a size is never 0")
-  (division.quotient, small(division.remainder))
-}
-
-fn nat(number: Size) -> Nat { Nat.from_u64(u64(number)) }
-
-fn small(number: Nat) -> Size {
-  Size(number.to_u64() else panic("the number is known to be small"))
-}
