@@ -145,8 +145,7 @@ fn Table.pieces_unless_spare(self, steps: Size, extra: Size) -> Size? {
     invariant left < @repeat_point and pieces <= steps - left
     invariant if @is_genuine() { @is_partway(steps, left, pieces) }
 
-    position = @choices.at(left) - 1
-    if not (0 <= position < @sizes.in_steps.size) { fail BadChoice {} }
+    position = @chosen_position(left)
     proof top_can_come_off(self, steps, left, pieces, position)
     if @sizes.in_steps[position] <= extra { return none }
     spec taken = steps - left

@@ -38,6 +38,12 @@ pub spec fn Table.is_genuine(self) -> Bool {
   }
 }
 
+// Whether these thickest plates, if there are any, only repeat the best stack for this rest. They
+// do if the first of them brings it to the repeat point or beyond.
+spec fn Table.are_repeats(self, plates: Int, rest: Int) -> Bool {
+  plates == 0 or (plates > 0 and rest >= @repeat_point - @thickest())
+}
+
 pub fn Table.answer(self, microns: Nat) -> Answer {
   claim if @is_genuine() { succeeds and is_right(result, @sizes, microns.value()) }
 
@@ -59,7 +65,7 @@ pub fn Table.answer(self, microns: Nat) -> Answer {
 
 // The nearest possible thicknesses at or below some thickest plates and a rest, and above them.
 fn Table.neighbors(self, plates: Nat, rest: Size) -> Nearest {
-  proved require rest < @repeat_point, plates.value() == 0 or rest >= @repeat_point - @thickest()
+  proved require rest < @repeat_point, @are_repeats(plates.value(), rest)
   claim if @is_genuine() {
     are_neighbors(@sizes, result.below.value(), result.above.value())
       and result.below.value() <= @height(plates.value(), rest)
@@ -76,7 +82,7 @@ fn Table.neighbors(self, plates: Nat, rest: Size) -> Nearest {
 // Splits a thickness into some thickest plates, and a rest that's below the repeat point.
 fn Table.take_off_repeats(self, steps: Nat) -> (Nat, Size) {
   claim result.0.value() * @thickest() + result.1 == steps.value() and result.1 < @repeat_point
-  claim result.0.value() == 0 or result.1 >= @repeat_point - @thickest()
+  claim @are_repeats(result.0.value(), result.1)
 
   last_row = @repeat_point - @thickest()
   if steps.to_u64() is some(word) {
@@ -125,12 +131,22 @@ fn Table.layers(self, plates: Nat, rest: Size) -> List<Layer> {
         and if layers.last() is some(layer) { @goes_on_thinner(left, layer.microns) }
     }
 
-    position = @choices.at(left) - 1
-    if not (0 <= position < @sizes.in_steps.size) { fail BadChoice {} }
+    position = @chosen_position(left)
     layers.push(@layer(position, nat(@take_run(position, edit left))))
   }
 
   layers
+}
+
+// The position among the sizes of the shim that the table puts on top of this thickness.
+fn Table.chosen_position(self, steps: Size) -> Size {
+  proved require steps < @repeat_point
+  claim succeeds == (1 <= @choices.item(steps) <= @sizes.in_steps.size)
+  claim if succeeds { result == @choices.item(steps) - 1 }
+
+  position = @choices.at(steps) - 1
+  if not (0 <= position < @sizes.in_steps.size) { fail BadChoice {} }
+  position
 }
 
 // Takes off shims of one size for as long as the table chooses that size, and counts them.

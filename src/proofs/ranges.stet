@@ -20,8 +20,7 @@ spec fn Table.is_window_on(self, request: Request, plates: Int, window: Window) 
   low = request.low_value()
   row = @thickest() * @sizes.step
   @can_search(window)
-    and plates >= 0
-    and (plates == 0 or window.first >= @repeat_point - @thickest())
+    and @are_repeats(plates, window.first)
     and @height(plates, window.first) == low + window.start
     and window.aim == max(min(request.aim_value() - 2 * low, 2 * row), 0)
     and window.end == min(request.high_value() - low, row)
@@ -118,8 +117,7 @@ proof fn thicker_is_no_better(compiled: Table, window: Window, best: Candidate?,
 }
 
 proof fn plates_add_up(compiled: Table, plates: Int, rest: Int) {
-  require compiled.is_genuine(), plates >= 0
-  require plates == 0 or rest >= compiled.repeat_point - compiled.thickest()
+  require compiled.is_genuine(), compiled.are_repeats(plates, rest)
 
   spec whole = compiled.fewest(plates * compiled.thickest() + rest)
   claim if compiled.fewest(rest) is some(pieces) { whole == plates + pieces } else { whole is none }

@@ -76,7 +76,7 @@ proof fn a_gap_has_no_pile(sizes: Sizes, below: Int, above: Int) {
 }
 
 proof fn plates_and_rest_are_unbeaten(compiled: Table, plates: Int, rest: Int) {
-  require plates >= 0, plates == 0 or rest >= compiled.repeat_point - compiled.sizes.in_steps[0]
+  require compiled.are_repeats(plates, rest)
   claim if compiled.is_genuine() and compiled.fewest(rest) is some(pieces) {
     is_unbeaten(compiled.sizes, compiled.height(plates, rest), plates + pieces)
   }
@@ -93,7 +93,7 @@ proof fn plates_and_rest_are_unbeaten(compiled: Table, plates: Int, rest: Int) {
 
 // With any plates at all, every step is possible, so the neighbors are just a step apart.
 proof fn plates_keep_neighbors(compiled: Table, plates: Int, below: Int, rest: Int, above: Int) {
-  require plates >= 0, plates == 0 or rest >= compiled.repeat_point - compiled.sizes.in_steps[0]
+  require compiled.are_repeats(plates, rest)
   require below <= rest < above
   require if compiled.is_genuine() {
     compiled.fewest(below) is not none

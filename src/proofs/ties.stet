@@ -84,8 +84,7 @@ proof fn no_tie_starts_thicker(sizes: Sizes, shims: [Int]) {
 }
 
 proof fn plates_are_preferred(compiled: Table, plates: Int, rest: Int) {
-  require compiled.is_genuine(), plates >= 0
-  require plates == 0 or rest >= compiled.repeat_point - compiled.sizes.in_steps[0]
+  require compiled.is_genuine(), compiled.are_repeats(plates, rest)
   claim compiled.preferred(plates * compiled.sizes.in_steps[0] + rest)
     == compiled.run(0, plates) + compiled.preferred(rest)
 
@@ -97,7 +96,7 @@ proof fn plates_are_preferred(compiled: Table, plates: Int, rest: Int) {
 }
 
 proof fn plates_and_rest_win_ties(compiled: Table, plates: Int, rest: Int) {
-  require plates >= 0, plates == 0 or rest >= compiled.repeat_point - compiled.sizes.in_steps[0]
+  require compiled.are_repeats(plates, rest)
   claim every pile: Pile {
     if compiled.is_genuine()
         and pile.is_from(compiled.sizes)
