@@ -134,7 +134,7 @@ For any table that `compile` made, any thickness and any tolerance (see `is_righ
 - A thickness is called impossible only if nothing in your range can be made. The two nearest thicknesses that you're offered can be made, and nothing between them can.
 - The same thickness and tolerance get the same stack, whichever units they're in (see src/proofs/units.stet).
 
-For the query command (see `query` in src/main.stet, `parse` in src/requests.stet and src/lengths.stet, and `spelled` in src/report.stet):
+For the query command (see `query` in src/main.stet, `parse` in src/requests.stet and src/lengths.stet, and `spelled` in src/spelling.stet):
 - A word is taken as a thickness just when it's one number, or three in the form `800+5-10`, with or without a unit at the end, as described above. It's converted exactly, and gets the options' tolerance only if it has none of its own.
 - Each thickness gets one line before the next is taken.
 - Thicknesses on the command line are answered in order, and a query that finishes has left none out. Once the command line has been read, they're refused only for a bad word or a file that can't be used.

@@ -5,6 +5,7 @@ import io
 import system
 import ./answers
 import ./lengths { Length }
+import ./lines
 import ./remainders
 import ./report
 import ./requests { Request, Tolerance }
@@ -168,7 +169,7 @@ fn query(file: cli.File, thicknesses: [Text], tolerance: Tolerance) -> Bool {
     last load returned loaded
       and last parse_request returned asked
       and last Table.answer_within returned given
-      and line == report.spelled(asked, given)
+      and line == lines.spelled(asked, given)
       and if loaded.is_genuine() { answers.is_right_within(given, loaded.sizes, asked) }
   }
 
@@ -199,7 +200,7 @@ fn query(file: cli.File, thicknesses: [Text], tolerance: Tolerance) -> Bool {
   for_each_request(thicknesses, tolerance, request => {
     answer = compiled.answer_within(request) catch _ { fail unreadable(file, :damaged) }
     if answer is :impossible(_) { all_possible = false }
-    Console.print(report.answer_line(request, answer))
+    Console.print(lines.answer_line(request, answer))
   })
 
   all_possible
