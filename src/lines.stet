@@ -44,7 +44,10 @@ fn add_heading(edit line: Text, request: Request) {
   match request.label {
     some(label) => line.add(label)
     none if request.places == 0 => line.add(request.thickness.decimal())  // This saves a copy.
-    none => line.add(request.microns(:nearest).decimal())
+
+    // A thickness with no label was written in whole microns, so this drops nothing. Its ticks are
+    // only finer because of an option, as in `--within .001in 810`.
+    none => line.add(request.whole_microns().decimal())
   }
 }
 

@@ -32,12 +32,15 @@ pub fn Table.answer_within(self, request: Request) -> Answer {
   claim never panics except ["deep recursion"]  // big recurses, on halves of its numbers.
   claim terminates
 
+  // This is only for speed: the usual query allows one thickness, so there's no range to search.
+  // With no places, its ticks are microns. With any, it may be a fraction of a micron, which
+  // `answer` can't take.
   if not request.has_tolerance() and request.places == 0 { return @answer(request.thickness) }
 
   if @best_thickness(request) is some(made) { return @answer(made) }
 
   // Nothing in the range can be made, so its neighbors are those of the thickness.
-  (steps, _) = divide(request.microns(:down), @sizes.step)
+  (steps, _) = divide(request.whole_microns(), @sizes.step)
   (plates, rest) = @take_off_repeats(steps)
   nearest = @neighbors(plates, rest)
   proof neighbors_are_outside(self, request, nearest)

@@ -2,7 +2,7 @@
 part proofs/requests
 
 import big { Nat }
-import ./lengths { Length, Rounding, Unit }
+import ./lengths { Length, Unit }
 
 pub data Tolerance { under: Length, over: Length }
 
@@ -70,9 +70,8 @@ pub spec fn Request.aim_value(self) -> Int { lengths.rounded(2 * @thickness.valu
 
 pub fn Request.has_tolerance(self) -> Bool { not (@under.is_zero() and @over.is_zero()) }
 
-pub fn Request.microns(self, rounding: Rounding) -> Nat {
-  lengths.to_microns(@thickness, @places, rounding)
-}
+// The thickness, less any fraction of a micron.
+pub fn Request.whole_microns(self) -> Nat { lengths.to_microns(@thickness, @places, :down) }
 
 // The range's first and last whole microns. It stops at 0. If it holds none, `low` is above `high`.
 pub fn Request.low(self) -> Nat {

@@ -17,7 +17,7 @@ pub spec fn spelled(request: Request, answer: Answer) -> [u8] {
 spec fn spelled_heading(request: Request) -> [u8] {
   match request.label {
     some(label) => label
-    none => spelled_microns(request, request.thickness.value())
+    none => signed_decimal(lengths.rounded(request.thickness.value(), request.places, :down))
   }
 }
 
@@ -30,11 +30,8 @@ spec fn spelled_stack(layers: [Layer]) -> [u8] {
 spec fn spelled_miss(request: Request, made: Int) -> [u8] {
   if request.ticks_off(made) == 0 { return [] }
   side = if request.ticks_in(made) < request.thickness.value() { " under" } else { " over" }
-  ", makes "
-    + signed_decimal(made)
-    + ", "
-    + spelled_microns(request, request.ticks_off(made))
-    + side
+  microns_off = lengths.rounded(request.ticks_off(made), request.places, :nearest)
+  ", makes " + signed_decimal(made) + ", " + signed_decimal(microns_off) + side
 }
 
 spec fn spelled_range(request: Request) -> [u8] {
@@ -47,10 +44,6 @@ spec fn shown_ends(request: Request) -> (Int, Int)? {
   if request.under.value() == 0 and request.over.value() == 0 { return none }
   if request.high_value() < request.low_value() { return none }
   (request.low_value(), request.high_value())
-}
-
-spec fn spelled_microns(request: Request, ticks: Int) -> [u8] {
-  signed_decimal(lengths.rounded(ticks, request.places, :nearest))
 }
 
 spec fn spelled_layers(layers: [Layer]) -> [u8] {
