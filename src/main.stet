@@ -47,6 +47,12 @@ QueryOptions is cli.Cli {
   under as "--under N", over as "--over N", within as "--within N"
 }
 
+// Where --out leads.
+type Destination =
+  | elsewhere      // anywhere but standard output
+  | output_file    // to standard output by a name of its own, as in `--out t > t`
+  | output_stream  // to standard output by a stream's name, such as /dev/stdout
+
 // Stops the command, with a message for the user.
 type Stopped { message: Text }
 
@@ -80,7 +86,8 @@ fn main() -> u8 {
   claim after Console.print(_) returned _ { Stdout.flush returned :done or result == 101 }
   claim after Stdout.write(_) returned _ { Stdout.flush returned :done or result == 101 }
 
-  // Rule 8: a refusal of the sizes saves nothing, and only a save changes a file.
+  // Rule 8: if the sizes are refused, no table is saved or printed. And apart from what's printed,
+  // only a save changes a file.
   claim if cli.read failed _ or stacks.compile failed _ {
     io.save never called and Stdout.write never called
   }
@@ -114,23 +121,8 @@ fn run(command: Command) -> u8 {
 }
 
 fn compile(sizes: SizeList, out: cli.File) {
-  // What's saved reads back as the table that was compiled, for exactly the sizes that were given.
-  claim before io.save(_, contents, _) {
-    table_file.decode(contents) returns saved
-      and saved.is_genuine()
-      and saved.sizes.are(sizes)
-      and last stacks.compile returned made
-      and made == saved
-  }
-
-  claim before Stdout.write(contents) {
-    table_file.decode(contents) returns saved
-      and saved.is_genuine()
-      and saved.sizes.are(sizes)
-      and last stacks.compile returned made
-      and made == saved
-  }
-
+  claim before io.save(_, contents, _) { is_compiled_table(contents, sizes) }
+  claim before Stdout.write(contents) { is_compiled_table(contents, sizes) }
   claim if succeeds { io.save returned _ or Stdout.write returned _ }
 
   // It only stops for sizes that break a limit, or a file that can't be saved.
@@ -139,17 +131,33 @@ fn compile(sizes: SizeList, out: cli.File) {
   }
 
   compiled = stacks.compile(Sizes(sizes)) catch e { fail Stopped { message: report.refusal(e) } }
+  destination = destination_of(out)
+  contents = table_file.encode(compiled)
 
   // If the table goes to standard output, a summary there would become part of it.
-  is_standard_output = io.is_same_file(out.path(), "/dev/stdout") catch e { fail stopped_by(e) }
-  file = table_file.encode(compiled)
-  if is_standard_output and names_a_stream(out.text()) {
-    Stdout.write(file)  // If it's lost, the command ends as it does for any other output.
-  } else {
-    io.save(out.path(), file) catch e { fail stopped_by(e) }
+  match destination {
+    :elsewhere => {
+      save(out, contents)
+      Console.print(report.summary(compiled))
+    }
+    :output_file => save(out, contents)
+    :output_stream => Stdout.write(contents)  // If it's lost, main says so, as for any output.
   }
+}
 
-  if not is_standard_output { Console.print(report.summary(compiled)) }
+// Whether these bytes read back as the table that was just compiled, for exactly these sizes.
+spec fn is_compiled_table(contents: [u8], sizes: SizeList) -> Bool {
+  table_file.decode(contents) returns saved
+    and saved.is_genuine()
+    and saved.sizes.are(sizes)
+    and last stacks.compile returned made
+    and made == saved
+}
+
+fn destination_of(out: cli.File) -> Destination {
+  is_standard_output = io.is_same_file(out.path(), "/dev/stdout") catch e { fail stopped_by(e) }
+  if not is_standard_output { return :elsewhere }
+  if names_a_stream(out.text()) { :output_stream } else { :output_file }
 }
 
 // Whether this is the system's name for an open stream. Any other name for standard output is its
@@ -240,6 +248,10 @@ fn last_value(values: [cli.AnyText]) -> Length? {
 }
 
 fn bad_word(word: Str, wanted: Str) -> Stopped { Stopped { message: "\"{word}\" isn't {wanted}" } }
+
+fn save(file: cli.File, contents: [u8]) {
+  io.save(file.path(), contents) catch e { fail stopped_by(e) }
+}
 
 fn load(file: cli.File) -> Table {
   // A table only comes from a whole file, by way of the checks for damage.
