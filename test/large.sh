@@ -1,10 +1,6 @@
 #!/bin/sh
-# Runs large inputs through the built program, $PROGRAM. It runs in an empty folder.
-set -eu
-
-expect_equal() {
-  [ "$1" = "$2" ] || { echo "expected '$2', but got '$1'"; exit 1; }
-}
+# Runs large inputs through the built program, $PROGRAM.
+. "$(dirname "$0")/helpers.sh"
 
 # The worst pair of sizes up to an inch, with 645 million choices. The last impossible thickness is
 # their product less their sum.
@@ -17,14 +13,12 @@ expect_equal "$("$PROGRAM" query close.shims 645083801 645109201 645134601)" \
 
 # One changed byte is noticed, far from any choice that the query looks at.
 printf '\125' | dd of=close.shims bs=1 seek=100000000 conv=notrunc 2> /dev/null
-code=0
-"$PROGRAM" query close.shims 25400 > out 2>&1 || code=$?
-expect_equal "$code $(cat out)" "2 shims: close.shims: it's damaged, so compile it again"
+expect_exit 2 "$PROGRAM" query close.shims 25400
+expect_equal "$(cat out err)" "shims: close.shims: it's damaged, so compile it again"
 
 # An inch set, at every micron up to 200 mm, against a plain count that knows nothing of repeats.
-sizes="25 38 51 76 102 127 254 381 508 762 1016 1575 3175 6350 12700 25400"
-"$PROGRAM" compile $sizes --out inch.shims > /dev/null
-seq 1 200000 | "$PROGRAM" query inch.shims | awk -v sizes="$sizes" '
+"$PROGRAM" compile $inch_sizes --out inch.shims > /dev/null
+seq 1 200000 | "$PROGRAM" query inch.shims | awk -v sizes="$inch_sizes" '
   BEGIN { split(sizes, size); for (i in size) is_size[size[i]] = 1; fewest[0] = 0 }
   {
     best = 0
@@ -42,6 +36,6 @@ seq 1 200000 | "$PROGRAM" query inch.shims | awk -v sizes="$sizes" '
   END { if (wrong != "" || NR != 200000) { print NR " answers, and this is wrong: " wrong; exit 1 } }'
 
 # A thickness of a million digits.
-zeros=$(head -c 1000000 /dev/zero | tr '\0' 0)
+zeros=$(million_zeros)
 echo "25400$zeros" | "$PROGRAM" query inch.shims > out
 echo "25400$zeros: 1$zeros pieces, 1$zeros x 25400" | cmp - out

@@ -1,17 +1,12 @@
 #!/bin/sh
-# Tries the built program, $PROGRAM, on each side of compile's limits. It runs in an empty folder.
-set -eu
-
-expect_equal() {
-  [ "$1" = "$2" ] || { echo "expected '$2', but got '$1'"; exit 1; }
-}
+# Tries the built program, $PROGRAM, on each side of compile's limits.
+. "$(dirname "$0")/helpers.sh"
 
 # The sizes $1 get the message $2 and nothing else, whether or not there's a file at --out.
 expect_refused() {
   for name in tables/room tables/new /dev/stdout; do
-    code=0
-    "$PROGRAM" compile $1 --out "$name" > out 2> err || code=$?
-    expect_equal "$code $(cat err)" "2 shims: $2"
+    expect_exit 2 "$PROGRAM" compile $1 --out "$name"
+    expect_equal "$(cat err)" "shims: $2"
     cmp /dev/null out
     expect_equal "$(ls -A tables)" room
     cmp room tables/room

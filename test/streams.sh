@@ -1,13 +1,6 @@
 #!/bin/sh
-# Tests what reaches the files and pipes that the built program, $PROGRAM, writes to. It runs in an
-# empty folder.
-set -eu
-
-failures=0
-report() {
-  echo "$1"
-  failures=$((failures + 1))
-}
+# Tests what reaches the files and pipes that the built program, $PROGRAM, writes to.
+. "$(dirname "$0")/helpers.sh"
 
 # Saves a table at $1, and its exit code in the file code. Every stream leads to standard output.
 compile_to() {
@@ -22,22 +15,22 @@ for sizes in "50 75" "2539 2540"; do
   "$PROGRAM" compile $sizes --out expected > /dev/null
   for name in /dev/stdout /dev/./stdout /dev/fd/1 /dev/stderr /dev/fd/3; do
     compile_to "$name" > file
-    [ "$(cat code)" = 0 ] && cmp -s expected file || report "$sizes: no table in a file, by $name"
+    [ "$(cat code)" = 0 ] && cmp -s expected file || fail "$sizes: no table in a file, by $name"
     compile_to "$name" | cat > piped
-    [ "$(cat code)" = 0 ] && cmp -s expected piped || report "$sizes: no table in a pipe, by $name"
+    [ "$(cat code)" = 0 ] && cmp -s expected piped || fail "$sizes: no table in a pipe, by $name"
   done
 
   compile_to same > same
-  [ "$(cat code)" = 0 ] && cmp -s expected same || report "$sizes: no table in the output's file"
+  [ "$(cat code)" = 0 ] && cmp -s expected same || fail "$sizes: no table in the output's file"
 
   # A file is replaced, even if standard output would add to it.
   compile_to same >> same
-  [ "$(cat code)" = 0 ] && cmp -s expected same || report "$sizes: the output's file was added to"
+  [ "$(cat code)" = 0 ] && cmp -s expected same || fail "$sizes: the output's file was added to"
 
   # A stream of its own takes the table, and leaves standard output for the summary.
   "$PROGRAM" compile $sizes --out /dev/fd/3 3> apart > summary
-  cmp -s expected apart || report "$sizes: no table in a stream of its own"
-  "$PROGRAM" show expected | cmp -s - summary || report "$sizes: no summary beside the table"
+  cmp -s expected apart || fail "$sizes: no table in a stream of its own"
+  "$PROGRAM" show expected | cmp -s - summary || fail "$sizes: no summary beside the table"
 done
 
 # Each of these runs a command whose standard output takes none of what's written, or only a part.
@@ -50,48 +43,35 @@ closed_pipe() {
   return "$(cat code)"
 }
 
-# Runs a command, and checks its exit code. Only a closed pipe ends it without a message.
-expect_end() {
-  expected_code=$1
-  shift
-  code=0
-  "$@" 2> err || code=$?
-  [ "$code" = "$expected_code" ] || report "$*: exit code $code, and not $expected_code"
-  if [ "$expected_code" = 141 ]; then [ ! -s err ]; else [ -s err ]; fi \
-    || report "$*: the message was '$(cat err)'"
-}
-
 # Whatever is lost on standard output, however it's lost and by whichever name, the code says so.
 for loss in full_disk closed_stream; do
   for command in --help "show expected" "query expected 5079" "compile 50 75 --out saved"; do
-    expect_end 101 $loss "$PROGRAM" $command
+    expect_exit 101 $loss "$PROGRAM" $command
   done
 
   for name in /dev/stdout /dev/fd/1; do
-    expect_end 101 $loss "$PROGRAM" compile 50 75 --out $name
+    expect_exit 101 $loss "$PROGRAM" compile 50 75 --out $name
   done
 done
 
 sizes="2539 2540"
 for name in /dev/stdout /dev/./stdout //dev//stdout /./dev/fd/1 /dev/fd/3 /dev/fd/0 /dev/stdin; do
-  expect_end 101 full_disk "$PROGRAM" compile $sizes --out $name
-  expect_end 101 file_limit "$PROGRAM" compile $sizes --out $name
-  expect_end 141 closed_pipe "$PROGRAM" compile $sizes --out $name
+  expect_exit 101 full_disk "$PROGRAM" compile $sizes --out $name
+  expect_exit 101 file_limit "$PROGRAM" compile $sizes --out $name
+  expect_exit 141 closed_pipe "$PROGRAM" compile $sizes --out $name
 done
 
 with_errors_in_output() { "$@" 2>&1; }
-expect_end 141 closed_pipe with_errors_in_output "$PROGRAM" compile $sizes --out /dev/stderr
+expect_exit 141 closed_pipe with_errors_in_output "$PROGRAM" compile $sizes --out /dev/stderr
 
 # Any other save that fails is a file that couldn't be used, whatever becomes of standard output.
 in_own_stream() { "$@" 3> apart; }
-expect_end 2 file_limit in_own_stream "$PROGRAM" compile $sizes --out /dev/fd/3
-expect_end 2 file_limit "$PROGRAM" compile $sizes --out file
+expect_exit 2 file_limit in_own_stream "$PROGRAM" compile $sizes --out /dev/fd/3
+expect_exit 2 file_limit "$PROGRAM" compile $sizes --out file
 ln -s /dev/stdout link
 mkfifo named_pipe
 for loss in full_disk file_limit closed_stream closed_pipe; do
   for name in link /proc/self/fd/1 named_pipe /dev/full no/such/folder/t; do
-    expect_end 2 $loss "$PROGRAM" compile $sizes --out $name
+    expect_exit 2 $loss "$PROGRAM" compile $sizes --out $name
   done
 done
-
-[ "$failures" = 0 ]

@@ -1,13 +1,8 @@
 #!/bin/sh
-# Runs wide tolerances through the built program, $PROGRAM. It runs in an empty folder.
-set -eu
+# Runs wide tolerances through the built program, $PROGRAM.
+. "$(dirname "$0")/helpers.sh"
 
-expect_equal() {
-  [ "$1" = "$2" ] || { echo "expected '$2', but got '$1'"; exit 1; }
-}
-
-sizes="25 38 51 76 102 127 254 381 508 762 1016 1575 3175 6350 12700 25400"
-"$PROGRAM" compile $sizes --out inch.shims > /dev/null
+"$PROGRAM" compile $inch_sizes --out inch.shims > /dev/null
 expect_equal "$("$PROGRAM" query inch.shims --within 5 12701)" \
   "12701: 1 piece, 1 x 12700, makes 12700, 1 under"
 
@@ -15,7 +10,7 @@ expect_equal "$("$PROGRAM" query inch.shims --within 5 12701)" \
 seq 400 | awk '{ print $1 * 347 "+" $1 * $1 % 173 * 4 ^ ($1 % 5) "-" $1 % 101 * 3 ^ ($1 % 6) }' \
   > words
 "$PROGRAM" query inch.shims < words > out || [ $? = 1 ]
-paste -d ' ' words out | awk -v sizes="$sizes" '
+paste -d ' ' words out | awk -v sizes="$inch_sizes" '
   BEGIN {
     split(sizes, size); fewest[0] = 0
     for (made = 1; made <= 190000; made++) for (i in size) if ((made - size[i]) in fewest) {
@@ -41,7 +36,7 @@ seq 1000001 1000200 | sed 's/$/+1000000000000-0/' | timeout 20 "$PROGRAM" query 
 expect_equal "$(grep -c ': 40 pieces, ' out)" 200
 
 # A thickness and a tolerance of a million digits each.
-zeros=$(head -c 1000000 /dev/zero | tr '\0' 0)
+zeros=$(million_zeros)
 echo "50800$zeros+25400$zeros-25400$zeros" | "$PROGRAM" query inch.shims > out
 echo "50800$zeros: 1$zeros pieces, 1$zeros x 25400, makes 25400$zeros, 25400$zeros under" \
   | cmp - out

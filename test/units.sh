@@ -1,10 +1,8 @@
 #!/bin/sh
-# Runs many and long numbers with units through the built program, $PROGRAM. It runs in an empty
-# folder.
-set -eu
+# Runs many and long numbers with units through the built program, $PROGRAM.
+. "$(dirname "$0")/helpers.sh"
 
-sizes="25 38 51 76 102 127 254 381 508 762 1016 1575 3175 6350 12700 25400"
-"$PROGRAM" compile $sizes --out inch.shims > /dev/null
+"$PROGRAM" compile $inch_sizes --out inch.shims > /dev/null
 
 # Prints the answers for multiples of 127 microns, without their thicknesses. It takes a format for
 # the word, and how many of its unit make 127 microns.
@@ -20,7 +18,7 @@ answers '%.3f+%.4f-%.5fmm' 0.127 | cmp - microns
 answers '%.5f+%.3f-%.4fin' 0.005 | cmp - microns
 
 # A million digits before the point.
-zeros=$(head -c 1000000 /dev/zero | tr '\0' 0)
+zeros=$(million_zeros)
 echo "1$zeros.0in" | "$PROGRAM" query inch.shims > out
 echo "1$zeros.0in: 1$zeros pieces, 1$zeros x 25400" | cmp - out
 
