@@ -16,29 +16,10 @@ expect_text out '800: 2 pieces, 2 x 400'
 echo 810 | expect_exit 1 "$PROGRAM" query room.shims
 expect_text out '810: impossible, nearest are 800 and 825'
 
-# Lost answers are reported, even if a thickness was impossible. A slow reader doesn't lose any.
-query_to_full_disk() { "$PROGRAM" query room.shims "$@" > /dev/full; }
-expect_exit 101 query_to_full_disk 800
-expect_exit 101 query_to_full_disk 800 810
-expect_text err "the output couldn't be written"
-seq 100000 | expect_exit 101 query_to_full_disk
-
-# A word that stops the query doesn't hide that the answers before it were lost.
-expect_exit 101 query_to_full_disk 800 thin
-expect_text err "\"thin\" isn't a thickness"
-expect_text err "the output couldn't be written"
-
+# A slow reader doesn't lose any answers.
 { "$PROGRAM" query room.shims $(seq 2000) || echo "exit code $?"; } | { sleep 1; tail -n 2; } > out
 expect_text out '2000: 4 pieces, 4 x 500'
 [ "$(tail -n 1 out)" = 'exit code 1' ]
-
-# A table that's lost on standard output is lost output, and not a refusal.
-compile_to_full_disk() { "$PROGRAM" compile 50 75 --out /dev/stdout > /dev/full; }
-expect_exit 101 compile_to_full_disk
-expect_text err "the output couldn't be written"
-
-{ "$PROGRAM" compile 2539 2540 --out /dev/stdout || echo "exit code $?" > out; } | head -c 1 > first
-expect_text out 'exit code 141'
 
 # Input that can't be read isn't taken for an empty list.
 expect_exit 2 "$PROGRAM" query room.shims < .

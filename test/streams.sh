@@ -1,11 +1,13 @@
 #!/bin/sh
-# Tests what reaches the files and pipes that the built program, $PROGRAM, writes to.
+# Tests what reaches the files and pipes that the built program, $PROGRAM, writes to, and how it
+# ends when its output is lost.
 . "$(dirname "$0")/helpers.sh"
 
-# Saves a table at $1, and its exit code in the file code. Every stream leads to standard output.
+# Saves a table for the sizes $1 at $2, and its exit code in the file code. Every stream leads to
+# standard output.
 compile_to() {
   code=0
-  "$PROGRAM" compile $sizes --out "$1" 2>&1 3>&1 || code=$?
+  "$PROGRAM" compile $1 --out "$2" 2>&1 3>&1 || code=$?
   echo "$code" > code
 }
 
@@ -14,17 +16,17 @@ compile_to() {
 for sizes in "50 75" "2539 2540"; do
   "$PROGRAM" compile $sizes --out expected > /dev/null
   for name in /dev/stdout /dev/./stdout /dev/fd/1 /dev/stderr /dev/fd/3; do
-    compile_to "$name" > file
+    compile_to "$sizes" "$name" > file
     [ "$(cat code)" = 0 ] && cmp -s expected file || fail "$sizes: no table in a file, by $name"
-    compile_to "$name" | cat > piped
+    compile_to "$sizes" "$name" | cat > piped
     [ "$(cat code)" = 0 ] && cmp -s expected piped || fail "$sizes: no table in a pipe, by $name"
   done
 
-  compile_to same > same
+  compile_to "$sizes" same > same
   [ "$(cat code)" = 0 ] && cmp -s expected same || fail "$sizes: no table in the output's file"
 
   # A file is replaced, even if standard output would add to it.
-  compile_to same >> same
+  compile_to "$sizes" same >> same
   [ "$(cat code)" = 0 ] && cmp -s expected same || fail "$sizes: the output's file was added to"
 
   # A stream of its own takes the table, and leaves standard output for the summary.
@@ -43,6 +45,12 @@ closed_pipe() {
   return "$(cat code)"
 }
 
+# Runs a command whose output is lost, and checks that it says so.
+expect_lost() {
+  expect_exit 101 "$@"
+  expect_text err "the output couldn't be written"
+}
+
 # Whatever is lost on standard output, however it's lost and by whichever name, the code says so.
 for loss in full_disk closed_stream; do
   for command in --help "show expected" "query expected 5079" "compile 50 75 --out saved"; do
@@ -50,19 +58,30 @@ for loss in full_disk closed_stream; do
   done
 
   for name in /dev/stdout /dev/fd/1; do
-    expect_exit 101 $loss "$PROGRAM" compile 50 75 --out $name
+    expect_lost $loss "$PROGRAM" compile 50 75 --out $name
   done
 done
 
 sizes="2539 2540"
 for name in /dev/stdout /dev/./stdout //dev//stdout /./dev/fd/1 /dev/fd/3 /dev/fd/0 /dev/stdin; do
-  expect_exit 101 full_disk "$PROGRAM" compile $sizes --out $name
-  expect_exit 101 file_limit "$PROGRAM" compile $sizes --out $name
+  expect_lost full_disk "$PROGRAM" compile $sizes --out $name
+  expect_lost file_limit "$PROGRAM" compile $sizes --out $name
   expect_exit 141 closed_pipe "$PROGRAM" compile $sizes --out $name
 done
 
 with_errors_in_output() { "$@" 2>&1; }
 expect_exit 141 closed_pipe with_errors_in_output "$PROGRAM" compile $sizes --out /dev/stderr
+
+# Lost answers are reported, even if a thickness was impossible.
+"$PROGRAM" compile 50 75 400 500 --out room > /dev/null
+with_many_thicknesses() { seq 100000 | "$@"; }
+expect_lost full_disk "$PROGRAM" query room 800
+expect_lost full_disk "$PROGRAM" query room 800 810
+expect_lost full_disk with_many_thicknesses "$PROGRAM" query room
+
+# A word that stops the query doesn't hide that the answers before it were lost.
+expect_lost full_disk "$PROGRAM" query room 800 thin
+expect_text err "\"thin\" isn't a thickness"
 
 # Any other save that fails is a file that couldn't be used, whatever becomes of standard output.
 in_own_stream() { "$@" 3> apart; }
