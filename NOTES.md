@@ -14,7 +14,6 @@ My *range* is the thickness that I asked for, with its tolerance on each side. I
 9. The same thickness and tolerance get the same stack, whichever units I write them in.
 
 ## Other rules
-- A table has no quantities, so a stack may use any number of each size.
 - 0 is a possible thickness, made of no shims. So it's the lower neighbor of anything thinner than the thinnest shim.
 - Refusing a pair of sizes takes under 200 MB of memory.
 - A number has no sign or comma.
@@ -22,5 +21,4 @@ My *range* is the thickness that I asked for, with its tolerance on each side. I
 - An option's value that isn't one number, with or without a unit, is quoted and refused before any answer, even if another option overrides it.
 - If an option is given twice, its last value counts.
 - A query reports lost output when it ends, and doesn't stop early for it.
-- `compile` replaces the file at `--out`, whether or not it's a table. If it's interrupted, the file is the old one or the new one.
 - If `--out` is the name of the file that standard output goes to, as in `--out t > t`, there's no summary. That file is still replaced by a save, so a failure exits with 2.
