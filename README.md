@@ -33,7 +33,7 @@ If a stack may be a little off, give a tolerance.
 Your *range* includes both ends, and stops at 0. Of its stacks, you get the one with the fewest pieces, even if a longer one would be exact. Ties go to the nearest, then to the thinner, and then to the one with more of the thickest size in which they differ.
 
 ### Millimeters and inches
-A thickness or an option's value may end in `mm` or `in`, in lower case and with no space. It may then have a point, with a digit after it. So `0.8mm`, `2mm` and `.125in` are thicknesses, and `0.8`, `5.mm` and `0.8MM` aren't. Each option has its own unit, but a thickness that carries a tolerance has one at the end, for all three numbers.
+A thickness or an option's value may end in `mm` or `in`, in lower case and with no space. It may then have one point, with a digit after it. So `0.8mm`, `2mm` and `.125in` are thicknesses, and `0.8`, `5.mm` and `0.8MM` aren't. Each option has its own unit, but a thickness that carries a tolerance has one at the end, for all three numbers.
 
     $ tmp/shims query tmp/room.shims --within .001in 0.032in 0.81+0.014-0.009mm
     0.032in: 2 pieces, 2 x 400, makes 800, 13 under
@@ -41,7 +41,7 @@ A thickness or an option's value may end in `mm` or `in`, in lower case and with
 
 Lengths are converted exactly, at 25,400 microns to the inch. `0.032in` is 812.8 microns, which no shims make, so it needs a tolerance.
 
-A line begins with such a thickness as you wrote it, without its tolerance, and the rest is in whole microns. How far off a stack is gets rounded to the nearest, with a half going up, so a miss of less than half a micron says "0 under" or "0 over". "From" and "to" are the first and last whole microns in your range, and are left out if it holds none.
+A line begins with such a thickness as you wrote it, without its tolerance, and the rest is in whole microns. How far off a stack is gets rounded to the nearest, with a half going up, so a miss of less than half a micron says "0 under" or "0 over". "From" and "to" are the first and last whole microns in your range, and are left out if it holds none or there's no tolerance.
 
 ## Exit codes
 | Code | Meaning |
@@ -75,15 +75,15 @@ These hold for any sizes (see `compile` in src/compiling.stet and src/main.stet)
 
 These hold for any table that `compile` made, and for your exact range, with its fractions of a micron (see `is_right_within` in src/answers.stet):
 - Every thickness gets an answer.
-- A stack uses only your sizes, is in your range, and lists each of its sizes once, thickest first.
+- A stack uses only your sizes, is in your range, and lists each of its sizes once, thickest first, with no count of 0.
 - No stack in your range has fewer pieces, and ties are broken as described above.
 - A thickness is called impossible only if nothing in your range can be made. The two thicknesses that you're offered can be made, and nothing between them can. Every whole micron from "from" to "to" is in your range.
 - The same thickness and tolerance get the same stack, whichever units they're in.
 
 These hold for the command (see src/main.stet, `parse` in src/requests.stet and `spelled` in src/spelling.stet):
 - A word is taken as a thickness just when it has one of the forms above. It's converted exactly, and gets the options' tolerance only if it has none of its own.
-- Each thickness gets one line before the next is taken. Those on the command line are answered in order, and only a bad word or a file that can't be used stops them short.
-- A line has all of its stack's shims and the true count of pieces, or else the two nearest thicknesses. Its other numbers are as described above.
+- Each thickness gets one line before the next is taken. Those on the command line are answered in order, and a query that finishes has left none out. Once the command line has been read, they're refused only for a bad word or a file that can't be used.
+- A line has all of its stack's shims and the true count of pieces, or else the two nearest thicknesses. Its heading and its other numbers are as described above.
 - The command can't panic.
 - It never exits with 0 if a thickness was impossible, and exits with 1 only if one was.
 - If anything that it printed as an answer, a summary or a table couldn't be written, it exits with 101, unless a closed pipe has already ended it.
@@ -97,8 +97,9 @@ A claim can itself be wrong, so the tests compare the repeat point, the answers 
 These have tests, but no proof:
 - Damage changes the checksum. It's a CRC-32, so about one in four billion random changes would pass.
 - The command line is read correctly, including the options' tolerance, and every word of standard input is taken in order.
-- The files that are read and written are the ones that you named, and `--out` gets nothing but the table. The names below make `compile` print it.
-- A crash or a second command during a save leaves a whole table.
+- The files that are read and written are the ones that you named, and `--out` gets nothing but the table.
+- `compile` prints the table for the names in the next section, and saves it for others.
+- A crash or a second command during a save leaves the old table or the new one.
 - The same sizes in another order, or with repeats, give the very same file.
 - A saved table that breaks the limits still answers.
 - The summary, the help and the messages are right, and a refusal of sizes prints nothing but its message.
